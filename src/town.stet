@@ -85,7 +85,7 @@ pub fn Shop.stay_in(self, week: Int) -> Stay? {
   if @move is some(move) and week >= move.week { @last_stay() } else { @first_stay() }
 }
 
-fn Stay.overlaps(self, other: Stay) -> Bool {
+pub fn Stay.overlaps(self, other: Stay) -> Bool {
   @address == other.address and @from < other.until and other.from < @until
 }
 
