@@ -136,3 +136,8 @@ pub data Town { name: Text, seed: u64, shops: List<Shop>, landmarks: List<Landma
     }
 
 pub fn Town.shop_of(self, firm: Firm) -> Shop? { @shops.first_where(shop => shop.firm == firm) }
+
+// Returns the work whose opening is this issue's headline.
+pub fn Town.landmark_in(self, issue: Issue) -> PublicWork? {
+  @landmarks.first_where(landmark => landmark.opened == issue)?.work
+}

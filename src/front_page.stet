@@ -1,0 +1,116 @@
+// What can be read while the film is moving: the masthead and the headline. No shop ever makes the
+// front page, but public works do, before and after they open.
+import random { Rng }
+import ./calendar { Issue, Season, Year, weeks_in, whole_years_in, year_of }
+import ./town { Landmark, Town }
+
+pub fn title(town: Town) -> Text {
+  kinds = ["Bugle", "Clarion", "Courier", "Gazette", "Sentinel"]
+  "The {town.name} {kinds[town.seed % 5]}"
+}
+
+pub fn volume(issue: Issue) -> Text {
+  year = year_of(issue)
+  "Vol. {year - 1889} No. {issue - calendar.first_week_of(year) + 1}"
+}
+
+pub data Headline { text: Text, is_about_landmark: Bool }
+
+pub fn headline(town: Town, issue: Issue) -> Headline uses nothing {
+  // The inside pages use the streams from 0 up.
+  var rng = random.stream(town.seed, -1 - issue)
+  (text, is_about_landmark) = if town.landmark_in(issue) is some(work) {
+    ("{work.title} opens today!", true)
+  } else if world_news(calendar.date_of(issue).text()) is some(story) {
+    (Text(story), false)
+  } else if landmark_news(edit rng, town.landmarks, issue) is some(story) {
+    (story, true)
+  } else {
+    (local_news(edit rng, issue), false)
+  }
+
+  Headline { text: text.upper_ascii(), is_about_landmark }
+}
+
+fn landmark_news(edit rng: Rng, landmarks: [Landmark], issue: Issue) -> Text? {
+  for landmark in landmarks {
+    years = whole_years_in(issue - landmark.opened)
+    if years >= 1 and issue == landmark.opened + weeks_in(years) {
+      return "{landmark.work.title} is {years.with_noun("year", "years")} old"
+    }
+  }
+
+  if not rng.chance(0.25) { return none }
+  coming = try rng.choice(landmarks.filter(landmark => issue < landmark.opened < issue + 260))
+  try rng.choice(progress(coming.work.title, coming.opened - issue))
+}
+
+fn progress(work: Str, weeks_to_go: Int) -> List<Text> {
+  match weeks_to_go {
+    1..=13 => ["{work} nearly ready", "{work} to open within weeks", "Mayor drafts {work} speech"]
+    14..=52 => [
+      "Work goes on at {work} site",
+      "{work} promised within a year",
+      "Half-built {work} over budget",
+    ]
+    53..=130 => ["Plans drawn for {work}", "Site sought for {work}", "{work} fund grows slowly"]
+    else => [
+      "Citizens petition for {work}",
+      "No {work} yet, says mayor",
+      "Proposed {work} called folly",
+    ]
+  }
+}
+
+table world_news(date: Str) -> Str? {
+  "1920-08-27" => "Women win the vote"
+  "1927-05-27" => "Lindbergh reaches Paris"
+  "1929-11-01" => "Wall Street in panic"
+  "1933-03-10" => "President closes the banks"
+  "1933-12-08" => "Prohibition is over"
+  "1941-12-12" => "Nation at war"
+  "1944-06-09" => "Allies land in France"
+  "1945-05-11" => "Victory in Europe"
+  "1945-08-17" => "Peace"
+  "1955-04-15" => "Polio vaccine works"
+  "1957-10-11" => "Russian moon circles earth"
+  else         => none
+}
+
+const bodies: List<Text> = [
+  "Council", "Mayor", "School board", "Grange", "Ladies' Aid", "County", "Clergy", "Judge", "Lodge",
+]
+
+const verbs: List<Text> = [
+  "deplores", "looks into", "defends", "baffled by", "takes stand on", "silent on", "blamed for",
+]
+
+const topics: List<Text> = [
+  "loose hogs", "dog tax", "potholes", "Sunday dancing", "pigeons", "the drains", "curfew",
+  "modern youth", "ragweed", "speeding", "coal bill", "pie judging", "street lamps", "card playing",
+  "river smell", "late trains", "elm beetles",
+]
+
+table seasonal(season: Season) -> [Str; 5] {
+  :winter => ["Snow closes north road", "Mercury at twelve below", "River frozen over", "Grippe empties pews", "Train stuck in drift"]
+  :spring => ["River over its banks", "Late frost nips blossom", "Plowing under way", "Wind takes barn roof", "Mud season sets in"]
+  :summer => ["Heat wave holds", "Hail as big as eggs", "Crowds at county fair", "Farmers pray for rain", "Home nine loses again"]
+  :fall   => ["Corn crop beats hopes", "Giant pumpkin disputed", "Geese go south early", "Fog halts the mail", "Apple pickers wanted"]
+}
+
+table of_its_time(year: Year) -> [Str; 3] {
+  1920..=1929 => ["Still found in hayloft", "Bobbed hair spreads", "Motorcar meets cow"]
+  1930..=1941 => ["Relief rolls grow", "Wheat price sinks", "Mill goes on short time"]
+  1942..=1944 => ["Scrap drive tops quota", "War bond rally tonight", "Sugar ration pinches"]
+  1945..=1950 => ["Houses in short supply", "Rush on stockings", "Mill adds night shift"]
+  else        => ["Saucer seen over farm", "Television blamed", "Classrooms overflow"]
+}
+
+// Stepping through the lists by issue keeps a headline from repeating on one screen.
+fn local_news(edit rng: Rng, issue: Issue) -> Text {
+  match issue % 6 {
+    0 | 3 => seasonal(calendar.season_of(issue))[issue / 3 % 5]
+    1 => of_its_time(year_of(issue))[issue / 6 % 3]
+    else => "{bodies[rng.below(bodies.size)]} {verbs[rng.below(verbs.size)]} {topics[issue % topics.size]}"
+  }
+}
