@@ -1,4 +1,5 @@
 // A town that's small enough to reason about by hand, for the other tests.
+import ./findings { Question }
 import ./town { Address, Firm, Landmark, Move, Shop, Town }
 
 pub const mill_street = Address { number: 14, street: "Mill Street" }
@@ -41,3 +42,5 @@ pub const millbrook = Town {
   shops: [bakery, hat_shop, laundry],
   landmarks: [Landmark { work: :bandstand, opened: 60 }, bridge],
 }
+
+pub const bakery_question = Question { firm: bakery.firm, address: mill_street, last_seen: 200 }

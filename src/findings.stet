@@ -1,0 +1,133 @@
+// What the clues so far say about when a shop closed. The code here sees only what's printed. The
+// town appears in its claims alone, which say that no clue ever rules out the true week.
+import ./calendar { Issue, first_week_of, last_issue, weeks_in, year_of }
+import ./news { News, Years }
+import ./paper { Notice }
+import ./town { Address, Firm, Landmark, PublicWork, Shop, Town }
+
+// What the patron knows: the shop was at its first address in this week, it moved once, and it was
+// gone by the end of the reel.
+pub data Question { firm: Firm, address: Address, last_seen: Issue }
+
+pub spec fn is_about(question: Question, shop: Shop) -> Bool {
+  question.firm == shop.firm
+    and question.address == shop.first_address
+    and question.last_seen < shop.closed <= last_issue
+}
+
+// A memory dates the closing by a public work, whose opening then has to be found in the headlines.
+pub type Lead = unknown | open(work: PublicWork, years_after: Years) | followed
+
+// The answer is in an issue from `earliest` to `latest`, including both.
+pub type Findings {
+  pub readonly question: Question,
+  pub readonly earliest: Int,
+  pub readonly latest: Int = last_issue,
+  pub readonly last_address: Address? = none,
+  pub readonly lead: Lead = :unknown,
+}
+
+pub spec fn Findings.are_right(self, town: Town, shop: Shop) -> Bool {
+  is_about(@question, shop)
+    and @earliest <= shop.closed <= @latest
+    and (@last_address is none
+      or (shop.move is some(move) and @last_address == move.to and move.week < @earliest))
+    and if @lead is :open(work, years_after) {
+      any landmark in town.landmarks {
+        landmark.work == work and year_of(shop.closed) == year_of(landmark.opened) + years_after
+      }
+    } else {
+      true
+    }
+}
+
+pub fn Findings.new(question: Question) -> Findings {
+  Findings { question, earliest: question.last_seen + 1 }
+}
+
+pub fn Findings.issues_left(self) -> Int { @latest - @earliest + 1 }
+
+// Returns what's known once this notice has been seen in this issue.
+pub fn Findings.with_notice(self, notice: Notice, issue: Issue) -> Findings {
+  :about(firm, item) = notice else return self
+  if firm == @question.firm { @with_own_news(item, issue) } else { @with_other_news(item, issue) }
+}
+
+fn Findings.with_own_news(self, item: News, issue: Issue) -> Findings {
+  match item {
+    :advertisement(address, _, _)
+        | :opening(address)
+        | :anniversary(address, _)
+        | :removal(_, address)
+        | :to_let(_, some(address)) => {
+      last_address = if address == @question.address { @last_address } else { some(address) }
+      Findings { ..@not_before(issue + 1), last_address }
+    }
+    :portent(_) => @not_before(issue + 1)
+    :farewell(_) => @not_before(issue).not_after(issue)
+    :thanks(weeks) => @not_before(issue - weeks).not_after(issue - weeks)
+    :to_let(_, none) => @not_after(issue - 1)
+    :memory(work, years_after) => {
+      lead: Lead = if @lead is :unknown { :open(work, years_after) } else { @lead }
+      Findings { ..@not_after(issue - 1), lead }
+    }
+  }
+}
+
+// Another shop at the last address, after ours was seen there, can only have come once ours had
+// closed.
+fn Findings.with_other_news(self, item: News, issue: Issue) -> Findings {
+  (address, arrived_by) = tenancy(item, issue) else return self
+  if @last_address == address and issue >= @earliest { @not_after(arrived_by) } else { self }
+}
+
+// Returns where the news places its shop, and the latest week in which that shop can have arrived.
+pub fn tenancy(item: News, issue: Issue) -> (Address, Int)? {
+  match item {
+    :advertisement(address, since, _) => (address, min(issue, first_week_of(since + 1) - 1))
+    :anniversary(address, years) => (address, issue - weeks_in(years))
+    :opening(address) | :removal(_, address) | :to_let(_, some(address)) => (address, issue)
+    :to_let(_, none) | :portent(_) | :farewell(_) | :thanks(_) | :memory(_, _) => none
+  }
+}
+
+// Returns what's known once the headline of this landmark's opening has been seen.
+pub fn Findings.with_headline(self, landmark: Landmark) -> Findings {
+  :open(work, years_after) = @lead else return self
+  if work != landmark.work { return self }
+
+  year = year_of(landmark.opened) + years_after
+  Findings {
+    ..@not_before(first_week_of(year)).not_after(first_week_of(year + 1) - 1),
+    lead: :followed,
+  }
+}
+
+fn Findings.not_before(self, week: Int) -> Findings {
+  Findings { ..self, earliest: max(@earliest, week) }
+}
+
+fn Findings.not_after(self, week: Int) -> Findings {
+  Findings { ..self, latest: min(@latest, week) }
+}
+
+pub proof fn the_patron_is_right(question: Question, town: Town, shop: Shop) {
+  require is_about(question, shop)
+  claim Findings.new(question).are_right(town, shop)
+}
+
+pub proof fn no_notice_misleads(
+  findings: Findings,
+  town: Town,
+  shop: Shop,
+  notice: Notice,
+  issue: Issue,
+) {
+  require town.shops.has(shop), findings.are_right(town, shop), paper.agrees(notice, town, issue)
+  claim findings.with_notice(notice, issue).are_right(town, shop)
+}
+
+pub proof fn no_headline_misleads(findings: Findings, town: Town, shop: Shop, landmark: Landmark) {
+  require town.landmarks.has(landmark), findings.are_right(town, shop)
+  claim findings.with_headline(landmark).are_right(town, shop)
+}

@@ -1,0 +1,45 @@
+import ./sample { bakery, bakery_question, bridge, hat_shop, laundry, mill_street, river_road }
+
+const start = Findings.new(bakery_question)
+const moved = start.with_notice(:about(bakery.firm, :removal(mill_street, river_road)), 502)
+
+fn Findings.span(self) -> (Int, Int) { (@earliest, @latest) }
+
+test "the shop's own notices point forward or back" {
+  expect start.span() == (201, 2086)
+  advertised = start.with_notice(:about(bakery.firm, :advertisement(mill_street, 1921, none)), 300)
+  expect advertised.span() == (301, 2086) and advertised.last_address is none
+  expect moved.span() == (503, 2086) and moved.last_address == river_road
+  expect start.with_notice(:about(bakery.firm, :to_let(river_road, none)), 1020).span()
+    == (201, 1019)
+  expect start.with_notice(:about(bakery.firm, :thanks(4)), 1004).span() == (1000, 1000)
+}
+
+test "a stranger at the first address proves nothing, since the shop moved" {
+  notice: Notice = :about(hat_shop.firm, :advertisement(mill_street, 1929, none))
+  expect start.with_notice(notice, 700) == start and moved.with_notice(notice, 700) == moved
+}
+
+test "a stranger at the last address points back, once that address is known" {
+  advertisement: Notice = :about(laundry.firm, :advertisement(river_road, 1939, none))
+  expect start.with_notice(advertisement, 1500) == start
+  expect calendar.long_date(moved.with_notice(advertisement, 1500).latest) == "December 29, 1939"
+  expect moved.with_notice(:about(laundry.firm, :anniversary(river_road, 10)), 1553).latest == 1031
+}
+
+test "an earlier tenant of the last address proves nothing" {
+  expect moved.with_notice(:about(laundry.firm, :advertisement(river_road, 1915, none)), 300)
+    == moved
+}
+
+test "a memory and the right headline give the year" {
+  memory: Notice = :about(bakery.firm, :memory(:iron_bridge, 1))
+  remembered = start.with_notice(memory, 1400)
+  expect remembered.span() == (201, 1399)
+  expect remembered.with_headline(Landmark { work: :bandstand, opened: 60 }) == remembered
+
+  dated = remembered.with_headline(bridge)
+  expect calendar.long_date(dated.earliest) == "January 6, 1939"
+  expect calendar.long_date(dated.latest) == "December 29, 1939"
+  expect dated.with_notice(memory, 1400) == dated
+}
