@@ -1,0 +1,149 @@
+// The rules of one afternoon at the microfilm reader: what the player can do, and what it costs.
+import ./calendar { Issue, last_issue }
+import ./findings { Findings, Question }
+import ./paper { Notice, Page }
+import ./town { Landmark, Town }
+
+pub const time_to_wind_one_issue = 1s
+pub const time_to_read = 6m
+pub const time_to_show = 3m
+
+// The headlines of this many issues are in view on each side of the present one.
+pub const headlines_in_view = 6
+
+// The weeks to wind for a whole new screen of headlines, which is a quarter of a year.
+pub const screenful = 2 * headlines_in_view + 1
+
+pub type Distance = Int where -last_issue <= it <= last_issue
+
+pub type Action =
+  | wind(weeks: Distance)
+  | zoom_in(Page)
+  | zoom_out
+  | show(paragraph: Size)  // Show the patron a paragraph of the open page.
+
+pub type Outcome = searching | answered | out_of_time
+
+pub type Evidence = notice(Notice) | headline(Landmark)
+
+// Something that told the patron more than she knew, and what she knew afterward.
+pub data Clue { issue: Issue, evidence: Evidence, findings: Findings }
+
+pub type Afternoon {
+  pub readonly time_left: Duration,
+  pub readonly issue: Issue,
+  pub readonly page: Page? = none,
+  pub readonly findings: Findings,
+  pub readonly clues: List<Clue> = [],
+  pub readonly outcome: Outcome = :searching,
+}
+  // The clock never runs past closing time.
+  claim @time_left >= 0s
+
+pub fn Afternoon.new(question: Question, time_allowed: Duration) -> Afternoon {
+  require time_allowed >= 0s
+  claim result.findings == Findings.new(question) and result.time_left == time_allowed
+
+  Afternoon { time_left: time_allowed, issue: question.last_seen, findings: Findings.new(question) }
+}
+
+// Returns the paragraphs that can be read now. There are none until the player zooms in.
+pub fn Afternoon.notices(self, town: Town) -> List<Notice> {
+  page = @page else return []
+  paper.read(town, @issue, page)
+}
+
+fn Afternoon.is_answer(self, notice: Notice) -> Bool {
+  notice is :about(firm, :farewell(_)) and firm == @findings.question.firm
+}
+
+spec fn shows_the_answer(before: Afternoon, notices: [Notice], action: Action) -> Bool {
+  action is :show(index)
+    and notices.get(index) is some(:about(firm, :farewell(_)))
+    and firm == before.findings.question.firm
+}
+
+spec fn price(before: Afternoon, notices: [Notice], action: Action) -> Duration {
+  match action {
+    :wind(weeks) => 1s
+      * if weeks < 0 { min(-weeks, before.issue) } else { min(weeks, last_issue - before.issue) }
+    :zoom_in(page) => if before.page == page { 0s } else { 6m }
+    :zoom_out => 0s
+    :show(index) => if index < notices.size { 3m } else { 0s }
+  }
+}
+
+pub fn Afternoon.act(edit self, town: Town, action: Action) {
+  // An action costs just its price, and the afternoon ends only by the answer or by the clock.
+  claim if old @outcome != :searching {
+    self == old self
+  } else if shows_the_answer(old self, (old self).notices(town), action) {
+    @outcome == :answered and @time_left == old @time_left
+  } else if price(old self, (old self).notices(town), action) <= old @time_left {
+    @outcome == :searching
+      and @time_left == old @time_left - price(old self, (old self).notices(town), action)
+  } else {
+    @outcome == :out_of_time and @time_left == 0s
+  }
+
+  // Whatever the player does, the clues never rule out the issue that has the answer.
+  claim every shop in town.shops {
+    if (old @findings).are_right(town, shop) { @findings.are_right(town, shop) }
+  }
+
+  if @outcome != :searching { return }
+  match action {
+    :wind(weeks) => @wind(town, weeks)
+    :zoom_in(page) => @zoom_in(page)
+    :zoom_out => @page = none
+    :show(index) => if @notices(town).get(index) is some(notice) { @show(notice) }
+  }
+}
+
+// Returns false if the library closes before the job is done.
+fn Afternoon.spend(edit self, time: Duration) -> Bool {
+  if time > @time_left {
+    (@time_left, @outcome) = (0s, :out_of_time)
+    return false
+  }
+
+  @time_left -= time
+  true
+}
+
+fn Afternoon.wind(edit self, town: Town, weeks: Distance) {
+  target = (@issue + weeks).clamp(0, last_issue)  // The film stops at its ends.
+  if not @spend(time_to_wind_one_issue * (target - @issue).abs()) { return }
+  (@issue, @page) = (target, none)
+
+  for landmark in town.landmarks {
+    if (landmark.opened - target).abs() <= headlines_in_view {
+      @learn(Clue {
+        issue: landmark.opened,
+        evidence: :headline(landmark),
+        findings: @findings.with_headline(landmark),
+      })
+    }
+  }
+}
+
+fn Afternoon.zoom_in(edit self, page: Page) {
+  if @page != page and @spend(time_to_read) { @page = page }
+}
+
+fn Afternoon.show(edit self, notice: Notice) {
+  // The answer takes no time, so that finding it in the last minute still counts.
+  if @is_answer(notice) { @outcome = :answered } else if not @spend(time_to_show) { return }
+
+  @learn(Clue {
+    issue: @issue,
+    evidence: :notice(notice),
+    findings: @findings.with_notice(notice, @issue),
+  })
+}
+
+fn Afternoon.learn(edit self, take clue: Clue) {
+  if clue.findings == @findings { return }
+  @findings = clue.findings
+  @clues.push(clue)
+}

@@ -1,0 +1,58 @@
+import ./sample { bakery_question, laundry, millbrook }
+
+fn Afternoon.open(edit self, issue: Issue, page: Page) {
+  @act(millbrook, :wind(issue - @issue))
+  @act(millbrook, :zoom_in(page))
+}
+
+fn Afternoon.show_where(edit self, is_wanted: fn(Notice) -> Bool) {
+  index = @notices(millbrook).find_where(is_wanted) else panic("it isn't on this page")
+  @act(millbrook, :show(index))
+}
+
+fn is_farewell(notice: Notice) -> Bool { notice is :about(_, :farewell(_)) }
+fn is_memory(notice: Notice) -> Bool { notice is :about(_, :memory(_, _)) }
+
+test "winding costs seconds, and stops at the ends of the reel" {
+  var afternoon = Afternoon.new(bakery_question, 4h)
+  afternoon.act(millbrook, :wind(-500))
+  expect afternoon.issue == 0 and afternoon.time_left == 4h - 200s
+  afternoon.act(millbrook, :wind(2000))
+  afternoon.act(millbrook, :wind(2000))
+  expect afternoon.issue == 2086 and afternoon.time_left == 4h - 2286s
+  expect afternoon.notices(millbrook).is_empty()
+}
+
+test "the answer wins, even at the stroke of closing" {
+  var afternoon = Afternoon.new(bakery_question, 800s + 6m)
+  afternoon.open(1000, :town_notes)
+  expect afternoon.time_left == 0s and afternoon.outcome == :searching
+  afternoon.show_where(is_farewell)
+  expect afternoon.outcome == :answered
+}
+
+test "with a second less, the library closes before the page is read" {
+  var afternoon = Afternoon.new(bakery_question, 799s + 6m)
+  afternoon.open(1000, :town_notes)
+  expect afternoon.outcome == :out_of_time and afternoon.page is none
+}
+
+test "another shop's closing only wastes time" {
+  var afternoon = Afternoon.new(bakery_question, 4h)
+  afternoon.open(laundry.closed, :town_notes)
+  afternoon.show_where(is_farewell)
+  expect afternoon.outcome == :searching and afternoon.clues.is_empty()
+  expect afternoon.time_left == 4h - 1600s - 9m
+}
+
+test "a lead is followed when its headline comes into view" {
+  var afternoon = Afternoon.new(bakery_question, 4h), issue = 1100
+  while not paper.read(millbrook, issue, :town_notes).any(is_memory) { issue += 1 }
+  afternoon.open(issue, :town_notes)
+  afternoon.show_where(is_memory)
+  afternoon.act(millbrook, :wind(967 - issue))
+  expect afternoon.clues.size == 1
+  afternoon.act(millbrook, :wind(-1))
+  expect afternoon.clues.map(clue => clue.issue) == [issue, 960]
+  expect afternoon.findings.issues_left() == 52
+}
