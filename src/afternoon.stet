@@ -5,8 +5,8 @@ import ./paper { Notice, Page }
 import ./town { Landmark, Town }
 
 pub const time_to_wind_one_issue = 1s
-pub const time_to_read = 6m
-pub const time_to_show = 3m
+pub const time_to_read = 5m
+pub const time_to_show = 2m
 
 // The headlines of this many issues are in view on each side of the present one.
 pub const headlines_in_view = 6
@@ -53,7 +53,7 @@ pub fn Afternoon.notices(self, town: Town) -> List<Notice> {
   paper.read(town, @issue, page)
 }
 
-fn Afternoon.is_answer(self, notice: Notice) -> Bool {
+pub fn Afternoon.is_answer(self, notice: Notice) -> Bool {
   notice is :about(firm, :farewell(_)) and firm == @findings.question.firm
 }
 
@@ -67,9 +67,9 @@ spec fn price(before: Afternoon, notices: [Notice], action: Action) -> Duration 
   match action {
     :wind(weeks) => 1s
       * if weeks < 0 { min(-weeks, before.issue) } else { min(weeks, last_issue - before.issue) }
-    :zoom_in(page) => if before.page == page { 0s } else { 6m }
+    :zoom_in(page) => if before.page == page { 0s } else { 5m }
     :zoom_out => 0s
-    :show(index) => if index < notices.size { 3m } else { 0s }
+    :show(index) => if index < notices.size { 2m } else { 0s }
   }
 }
 
@@ -95,7 +95,7 @@ pub fn Afternoon.act(edit self, town: Town, action: Action) {
   match action {
     :wind(weeks) => @wind(town, weeks)
     :zoom_in(page) => @zoom_in(page)
-    :zoom_out => @page = none
+    :zoom_out => @zoom_out(town)
     :show(index) => if @notices(town).get(index) is some(notice) { @show(notice) }
   }
 }
@@ -114,10 +114,14 @@ fn Afternoon.spend(edit self, time: Duration) -> Bool {
 fn Afternoon.wind(edit self, town: Town, weeks: Distance) {
   target = (@issue + weeks).clamp(0, last_issue)  // The film stops at its ends.
   if not @spend(time_to_wind_one_issue * (target - @issue).abs()) { return }
-  (@issue, @page) = (target, none)
+  @issue = target
+  @zoom_out(town)
+}
 
+fn Afternoon.zoom_out(edit self, town: Town) {
+  @page = none
   for landmark in town.landmarks {
-    if (landmark.opened - target).abs() <= headlines_in_view {
+    if (landmark.opened - @issue).abs() <= headlines_in_view {
       @learn(Clue {
         issue: landmark.opened,
         evidence: :headline(landmark),

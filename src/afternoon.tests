@@ -24,7 +24,7 @@ test "winding costs seconds, and stops at the ends of the reel" {
 }
 
 test "the answer wins, even at the stroke of closing" {
-  var afternoon = Afternoon.new(bakery_question, 800s + 6m)
+  var afternoon = Afternoon.new(bakery_question, 800s + 5m)
   afternoon.open(1000, :town_notes)
   expect afternoon.time_left == 0s and afternoon.outcome == :searching
   afternoon.show_where(is_farewell)
@@ -32,7 +32,7 @@ test "the answer wins, even at the stroke of closing" {
 }
 
 test "with a second less, the library closes before the page is read" {
-  var afternoon = Afternoon.new(bakery_question, 799s + 6m)
+  var afternoon = Afternoon.new(bakery_question, 799s + 5m)
   afternoon.open(1000, :town_notes)
   expect afternoon.outcome == :out_of_time and afternoon.page is none
 }
@@ -42,7 +42,7 @@ test "another shop's closing only wastes time" {
   afternoon.open(laundry.closed, :town_notes)
   afternoon.show_where(is_farewell)
   expect afternoon.outcome == :searching and afternoon.clues.is_empty()
-  expect afternoon.time_left == 4h - 1600s - 9m
+  expect afternoon.time_left == 4h - 1600s - 7m
 }
 
 test "a lead is followed when its headline comes into view" {
