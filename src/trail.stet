@@ -69,7 +69,7 @@ fn Reader.next_issue(self) -> Issue {
   known = @afternoon.findings
   var running_totals = List<F64>(), total = 0.0, odds = 1.0
   for issue in known.earliest..=known.latest {
-    if @silent_issues.has(issue) { odds *= chance_of_silence } else { total += odds }
+    if @silent_issues.has(Issue(issue)) { odds *= chance_of_silence } else { total += odds }
     running_totals.push(total)
   }
 

@@ -1,0 +1,106 @@
+// A reel is a town and the questions that patrons bring about it.
+import random { Rng }
+import ./calendar { last_issue }
+import ./afternoon { Action }
+import ./findings { Question }
+import ./history
+import ./town { Shop, Town }
+import ./trail
+
+// Each patron comes in later than the one before.
+const times_allowed: [Duration; 3] = [4h, 3h, 150m]
+
+// A shorter trail would be luck, and wouldn't show a player how to search.
+const fewest_clues = 5
+
+// These are in weeks. They keep the patron's date well before the move, and leave room on the reel
+// for clues after the closing.
+const least_time_before_move = 52
+const least_time_after_closing = 156
+
+pub data Case { question: Question, time_allowed: Duration, trail: List<Action> }
+
+// Whether the trail reaches the answer with a quarter of the time to spare.
+pub spec fn Case.is_solvable(self, town: Town) -> Bool {
+  trail.follow(town, @question, @time_allowed * 3 / 4, @trail).outcome == :answered
+}
+
+pub data Reel { number: u32, town: Town, cases: List<Case> }
+
+// Most towns have enough questions with good trails. One that doesn't is passed over.
+pub fn Reel.new(number: u32) -> Reel uses nothing {
+  claim result.cases.size == 3
+  claim every case in result.cases { is_fair(case, result.town) }
+
+  var rng = random.new(number)
+  loop {
+    town = history.invent(edit rng)
+    if choose_cases(edit rng, town) is some(cases) { return Reel { number, town, cases } }
+  }
+}
+
+spec fn is_fair(case: Case, town: Town) -> Bool {
+  case.is_solvable(town) and any shop in town.shops { findings.is_about(case.question, shop) }
+}
+
+fn choose_cases(edit rng: Rng, town: Town) -> List<Case>? {
+  claim if result is some(cases) {
+    cases.size == 3 and every case in cases { is_fair(case, town) }
+  }
+
+  var chosen = List<Case>(), subjects = List<Shop>()
+  for time_allowed in times_allowed {
+    (shop, case) = try choose_case(edit rng, town, subjects, time_allowed)
+    subjects.push(shop)
+    chosen.push(case)
+  }
+
+  chosen
+}
+
+fn choose_case(
+  edit rng: Rng,
+  town: Town,
+  earlier: [Shop],
+  time_allowed: Duration,
+) -> (Shop, Case)? {
+  claim if result is some((_, case)) { is_fair(case, town) }
+
+  for shop in rng.sample(town.shops, town.shops.size) {
+    if suits(shop, earlier) and make_case(edit rng, town, shop, time_allowed) is some(case) {
+      return (shop, case)
+    }
+  }
+
+  none
+}
+
+// The first question is about a great-uncle's bakery, and no two share a trade or an ending.
+fn suits(shop: Shop, earlier: [Shop]) -> Bool {
+  if earlier.is_empty() {
+    return shop.firm.trade == :baker and shop.firm.gender == :man
+  }
+
+  earlier.all(other => other.firm.trade != shop.firm.trade and other.fate != shop.fate)
+}
+
+fn make_case(edit rng: Rng, town: Town, shop: Shop, time_allowed: Duration) -> Case? {
+  claim if result is some(case) {
+    case.is_solvable(town) and findings.is_about(case.question, shop)
+  }
+
+  move = try shop.move
+  (first, last) = (max(shop.opened, 0), move.week - least_time_before_move)
+  if first > last or shop.closed > last_issue - least_time_after_closing { return none }
+
+  question = Question {
+    firm: shop.firm,
+    address: shop.first_address,
+    last_seen: rng.between(first, last),
+  }
+
+  actions = try trail.find(town, question, time_allowed)
+  played = trail.follow(town, question, time_allowed * 3 / 4, actions)
+  if played.outcome != :answered or played.clues.size < fewest_clues { return none }
+  Case { question, time_allowed, trail: actions }
+}
