@@ -1,0 +1,15 @@
+// The colors of a microfilm reader: one lit frame on a dark strip of film.
+import extra/tui { Style }
+
+pub const newsprint = Style { color: :numbered(235), background: :numbered(230) }
+pub const bold_print = Style { ..newsprint, bold: true }
+pub const faint_print = Style { ..newsprint, color: :numbered(144) }
+
+pub const film = Style { color: :numbered(249), background: :numbered(235) }
+pub const film_edge = Style { ..film, color: :numbered(243) }
+pub const landmark = Style { ..film, color: :numbered(221), bold: true }
+
+pub const bar = Style { reverse: true }
+pub const urgent_bar = Style { color: :red, reverse: true, bold: true }
+pub const accent = Style { color: :yellow, bold: true }
+pub const muted = Style { dim: true }
