@@ -4,6 +4,7 @@ import extra/tui { Style }
 pub const newsprint = Style { color: :numbered(235), background: :numbered(230) }
 pub const bold_print = Style { ..newsprint, bold: true }
 pub const faint_print = Style { ..newsprint, color: :numbered(144) }
+pub const selected_print = Style { ..newsprint, background: :numbered(222) }
 
 pub const film = Style { color: :numbered(249), background: :numbered(235) }
 pub const film_edge = Style { ..film, color: :numbered(243) }

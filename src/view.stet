@@ -1,11 +1,20 @@
 // What the screen shows, and what each key does.
 import extra/term_ui as ui
-import extra/tui { Key, Run }
+import extra/tui { Key, Run, Style }
 import ./afternoon { Distance, screenful }
 import ./app { App }
+import ./calendar
 import ./clock
 import ./film
+import ./front_page
+import ./paper { Page }
 import ./styles
+import ./wording { Paragraph }
+
+pub const theme = ui.Theme {
+  selection: styles.selected_print,
+  inactive_selection: styles.selected_print,
+}
 
 const widest = 100
 const film_tick = 30ms
@@ -58,17 +67,91 @@ fn key_line(keys: [(Str, Str)]) {
 }
 
 fn reader(edit state: App) {
+  if state.afternoon.page is some(page) {
+    open_page(edit state, page)
+  } else {
+    moving_film(edit state)
+  }
+
+  if ui.is_pressed(:char('a')) { state.act(:zoom_in(:advertisements)) }
+  if ui.is_pressed(:char('t')) { state.act(:zoom_in(:town_notes)) }
+  if state.is_film_moving() and ui.every("film", film_tick) { state.move_film() }
+}
+
+fn moving_film(edit state: App) {
   ui.canvas((edit frame) => film.draw_strip(edit frame, state.reel.town, state.shown_issue))
-  ui.canvas(
-    height: :fixed(2),
-    (edit frame) => film.draw_gauge(edit frame, state.shown_issue, state.afternoon.findings),
-  )
-  key_line([("↑↓", "week"), ("←→", "season"), ("[]", "year"), ("q", "quit")])
+  desk(state)
+  key_line([
+    ("↑↓", "week"),
+    ("←→", "season"),
+    ("[]", "year"),
+    ("a", "ads"),
+    ("t", "town notes"),
+    ("q", "quit"),
+  ])
 
   for (back, forward, weeks) in winding_keys {
     if ui.is_pressed(back) { state.act(:wind(-weeks)) }
     if ui.is_pressed(forward) { state.act(:wind(weeks)) }
   }
+}
 
-  if state.is_film_moving() and ui.every("film", film_tick) { state.move_film() }
+fn open_page(edit state: App, page: Page) {
+  issue = state.afternoon.issue
+  paragraphs =
+    state.afternoon.notices(state.reel.town).map(notice => wording.paragraph(notice, issue))
+
+  ui.column(height: :fill, padding: (1, 0), style: styles.newsprint, () => {
+    ui.row(() => {
+      ui.label(
+        "{front_page.title(state.reel.town)}, {calendar.long_date(issue)}",
+        style: styles.bold_print,
+        width: :fill,
+      )
+      ui.label("{page.title}, {state.selected + 1} of {paragraphs.size}", style: styles.bold_print)
+    })
+
+    ui.canvas(
+      height: :fixed(1),
+      (edit frame) => frame.put(0, 0, "═".repeat(frame.columns), styles.newsprint),
+    )
+    state.selected = ui.grid(
+      page.title,
+      paragraphs.size,
+      state.selected,
+      2,
+      gap: 2,
+      tile: index => { paragraph_tile(paragraphs[index], index == state.selected) },
+    )
+  })
+
+  desk(state)
+  other_page = if page is :town_notes { ("a", "ads") } else { ("t", "town notes") }
+  key_line([("↑↓←→", "choose"), ("Enter", "show her"), ("z", "zoom out"), other_page])
+
+  if ui.is_pressed(:enter) { state.act(:show(state.selected)) }
+  if ui.is_pressed(:char('z')) or ui.is_pressed(:escape) { state.act(:zoom_out) }
+}
+
+fn paragraph_tile(paragraph: Paragraph, is_selected: Bool) {
+  style = if is_selected { styles.selected_print } else { styles.newsprint }
+  ui.label("{if is_selected { "▶ " } else { "" }}{paragraph.heading.upper_ascii()}", style: Style {
+    ..style,
+    bold: true,
+  })
+
+  ui.text(paragraph.body, style: style)
+  ui.label("")
+}
+
+// The gauge and the patron stay below the film, whether or not it's zoomed in.
+fn desk(state: App) {
+  ui.canvas(
+    height: :fixed(2),
+    (edit frame) => film.draw_gauge(edit frame, state.shown_issue, state.afternoon.findings),
+  )
+  ui.column(height: :fixed(2), padding: (1, 0), () => ui.styled_text([
+    Run { text: "{state.patron().title}: ", style: styles.accent },
+    Run { text: "“{state.remark}”" },
+  ]))
 }

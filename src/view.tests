@@ -50,3 +50,32 @@ test "winding shows the masthead and a season's headlines" {
     )
   }
 }
+
+test "small print is shown only after zooming in, at five minutes a page" {
+  var player = Player.new(1)
+  expect not player.look().contains(" since 19")
+  expect player.press("a").contains(" since 19") and player.press("a").contains("1:05 pm")
+  expect player.press("t").contains("1:10 pm")
+  expect player.press("z").contains("T h e") and player.look().contains("1:10 pm")
+}
+
+test "the patron answers each paragraph that she's shown" {
+  var player = Player.new(1)
+  _ = player.press("t")
+  notices = player.state.afternoon.notices(player.state.reel.town)
+  filler = notices.find_where(notice => notice is :filler(_, _)) else panic("there's no filler")
+  screen = player.press("\x1b[C".repeat(filler) + "\r")
+  expect screen.contains("what has it to do with the bakery?") and screen.contains("1:07 pm")
+}
+
+// Returns the film and both pages, without the clock or the patron.
+fn Player.read_issue(edit self) -> List<Text> {
+  ["a", "t", "z"].map(key => @press(key).lines()[1..19].join("\n"))
+}
+
+test "an issue reads the same on a second visit" {
+  var player = Player.new(u32(each(1..4)))
+  first_visit = player.read_issue()
+  _ = player.press("}a\rt\x1b[C\rz]a\x1b[Bz[\{")
+  expect player.read_issue() == first_visit
+}

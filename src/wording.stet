@@ -88,7 +88,7 @@ const celebrations: List<Text> = [
   "We wish it many more.",
 ]
 
-fn year_by_landmark(work: PublicWork, years_after: Years) -> Text {
+pub fn year_by_landmark(work: PublicWork, years_after: Years) -> Text {
   relation = match years_after {
     0 => "the same year that"
     1 => "the year after"

@@ -1,0 +1,64 @@
+// The people who bring the questions, and what they make of each paragraph.
+import ./afternoon { Clue }
+import ./calendar { long_date, month_and_year, year_of }
+import ./findings { Findings }
+import ./news { News }
+import ./paper { Notice }
+import ./wording
+
+// There's one for each of a reel's cases, in order.
+pub table Patron | day: Str    | title: Str {
+  ellery         | "Monday"    | "Mrs. Ellery"
+  okafor         | "Tuesday"   | "Miss Okafor"
+  winslow        | "Wednesday" | "Dr. Winslow"
+}
+
+// Says what follows from a clue.
+pub fn deduction(clue: Clue) -> Text {
+  known = clue.findings
+  match clue.evidence {
+    :headline(landmark) => "The {landmark.work.title} opened in {year_of(landmark.opened)}, so the year to search is {year_of(known.earliest)}."
+    :notice(:about(firm, item)) if firm == known.question.firm => from_own_news(item, known)
+    :notice(:about(firm, _)) =>
+      "{firm.name()} had its last address by {month_and_year(known.latest)}. Look earlier."
+    :notice(:filler(_, _)) => panic("filler is never a clue")
+  }
+}
+
+fn from_own_news(item: News, known: Findings) -> Text {
+  match item {
+    :advertisement(address, _, _)
+        | :opening(address)
+        | :anniversary(address, _)
+        | :removal(_, address)
+        | :to_let(_, some(address)) => {
+      moved = if address == known.question.address { "at" } else { "but moved to" }
+      "Still in business, {moved} {address}. Look later."
+    }
+    :portent(_) => "Still in business, but something's afoot. Look a little later."
+    :farewell(_) => "The answer itself."
+    :thanks(_) => "It closed in the week of {long_date(known.earliest)}. Try those town notes."
+    :to_let(address, none) => "Gone, and {address} still empty. Look a little earlier."
+    :memory(work, years_after) => {
+      advice = if known.lead is :open(_, _) { "Find that headline." } else { "Look earlier." }
+      "It closed {wording.year_by_landmark(work, years_after)}. {advice}"
+    }
+  }
+}
+
+// Says why a paragraph is no help.
+pub fn dismissal(notice: Notice, issue: calendar.Issue, known: Findings) -> Text {
+  shop = known.question.firm.trade.noun
+  :about(firm, item) = notice else return "How nice. But what has it to do with the {shop}?"
+  address = findings.tenancy(item, issue).map(((place, _)) => place)
+
+  if firm == known.question.firm {
+    "That's our {shop}, but it gets us no closer than we were."
+  } else if address == known.question.address {
+    "That's the old address. But the {shop} moved, you know, so a stranger there proves nothing."
+  } else if address is not none and address == known.last_address {
+    "That's the right address, but it gets us no closer than we were."
+  } else {
+    "I can't see what {firm.name()} tells us about the {shop}."
+  }
+}
