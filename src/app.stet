@@ -4,34 +4,60 @@ import ./calendar { Issue }
 import ./patrons { Patron }
 import ./reel { Case, Reel }
 
-const first_remark =
-  "It was in business this week, so wind forward some years and see. Do show me whatever you find."
+pub type Screen = request | reader | notebook | help | verdict | summary
 
 pub type App {
   pub readonly reel: Reel,
+  pub readonly earlier: List<Afternoon>,  // those of the patrons who came before
   pub readonly afternoon: Afternoon,
+  pub readonly screen: Screen = :request,
   // The film on the screen takes a moment to catch up with the afternoon's issue.
   pub readonly shown_issue: Issue,
-  pub selected: Size = 0,                    // a paragraph of the open page
-  pub readonly remark: Text = first_remark,  // what the patron said last
+  pub selected: Size = 0,     // a paragraph of the open page
+  pub readonly remark: Text,  // what the patron said last
+  pub is_confirming_quit: Bool = false,
 }
 
-pub fn App.new(take reel: Reel) -> App {
-  first = Afternoon.new(reel.cases[0].question, reel.cases[0].time_allowed)
-  App { reel, shown_issue: first.issue, afternoon: first }
+// Begins the first of the reel's cases that hasn't been played.
+pub fn App.new(take reel: Reel, take earlier: List<Afternoon> = []) -> App {
+  Case { question, time_allowed, .. } = reel.cases[earlier.size]
+  next = Afternoon.new(question, time_allowed)
+  App {
+    remark: patrons.first_remark(question),
+    shown_issue: next.issue,
+    afternoon: next,
+    reel,
+    earlier,
+  }
 }
 
-pub fn App.case(self) -> read Case { @reel.cases[0] }
+pub fn App.case(self) -> read Case { @reel.cases[@earlier.size] }
 
-pub fn App.patron(self) -> Patron { Patron.all[0] }
+pub fn App.patron(self) -> Patron { Patron.all[@earlier.size] }
+
+pub fn App.open_notebook(edit self) { @screen = :notebook }
+
+pub fn App.open_help(edit self) { @screen = :help }
+
+// Leaves a screen of text for the one that follows it.
+pub fn App.go_on(edit self) {
+  match @screen {
+    :request | :notebook | :help => @screen = :reader
+    :verdict if @earlier.size + 1 < @reel.cases.size =>
+      self = App.new(@reel, @earlier + [@afternoon])
+    :verdict => @screen = :summary
+    :reader | :summary => {}
+  }
+}
 
 pub fn App.act(edit self, action: Action) {
   before = @afternoon
   @afternoon.act(@reel.town, action)
   if @afternoon.page != before.page { @selected = 0 }
+  if @afternoon.outcome != :searching { @screen = :verdict }
 
   if @afternoon.clues.get(before.clues.size) is some(clue) {
-    @remark = patrons.deduction(clue)
+    @remark = "{calendar.long_date(clue.issue)}. {patrons.deduction(clue)}"
   } else if action is :show(index) and before.notices(@reel.town).get(index) is some(notice) {
     @remark = patrons.dismissal(notice, before.issue, before.findings)
   }

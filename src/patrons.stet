@@ -1,7 +1,7 @@
 // The people who bring the questions, and what they make of each paragraph.
 import ./afternoon { Clue }
 import ./calendar { long_date, month_and_year, year_of }
-import ./findings { Findings }
+import ./findings { Findings, Question }
 import ./news { News }
 import ./paper { Notice }
 import ./wording
@@ -11,6 +11,26 @@ pub table Patron | day: Str    | title: Str {
   ellery         | "Monday"    | "Mrs. Ellery"
   okafor         | "Tuesday"   | "Miss Okafor"
   winslow        | "Wednesday" | "Dr. Winslow"
+}
+
+// Returns what the patron says on coming to the desk, a paragraph at a time.
+pub fn Patron.request(self, question: Question) -> List<Text> {
+  firm = question.firm
+  (relative, keepsake) = match self {
+    :ellery => ("great-uncle", "this receipt for a birthday cake")
+    :okafor => ("mother's cousin", "this page from a wall calendar")
+    :winslow =>
+      (if firm.gender is :man { "father's uncle" } else { "father's aunt" }, "this unpaid gas bill")
+  }
+
+  [
+    "My {relative}, {firm.owner()}, kept a {firm.trade.noun} in this town. All I have is {keepsake}: {firm.name()}, {question.address}, {month_and_year(question.last_seen)}.",
+    "I know that it moved once, though not where to, and that it was gone by 1960. Nobody would ever tell me why. Can you find out what became of it?",
+  ]
+}
+
+pub fn first_remark(question: Question) -> Text {
+  "It was in business in {month_and_year(question.last_seen)}, so wind on some years and try the advertisements. Do show me whatever you find."
 }
 
 // Says what follows from a clue.

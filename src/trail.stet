@@ -60,6 +60,7 @@ fn Reader.step(edit self, town: Town) {
     }
   }
 
+  @act(town, :zoom_out)
   @silent_issues.push(@afternoon.issue)
 }
 

@@ -2,8 +2,9 @@
 import extra/term_ui as ui
 import extra/tui { Key, Run, Style }
 import ./afternoon { Distance, screenful }
-import ./app { App }
+import ./app { App, Screen }
 import ./calendar
+import ./cards
 import ./clock
 import ./film
 import ./front_page
@@ -34,11 +35,35 @@ pub fn show(edit state: App) {
   ui.with_size(
     (columns, _) => ui.column(height: :fill, padding: (max(columns - widest, 0) / 2, 0), () => {
       title_bar(state)
-      reader(edit state)
+      match state.screen {
+        :reader => reader(edit state)
+        :request => card(state.screen, "thread the reel", () => cards.request(state))
+        :notebook => card(state.screen, "back", () => cards.notebook(state))
+        :help => card(state.screen, "back", () => cards.help())
+        :verdict => card(state.screen, "go on", () => cards.verdict(state))
+        :summary => card(state.screen, "go home", () => cards.summary(state))
+      }
     })
   )
 
-  if ui.is_pressed(:char('q')) { ui.quit() }
+  if state.screen != :reader and ui.is_pressed(:char(' ')) {
+    if state.screen == :summary { ui.quit() } else { state.go_on() }
+  }
+
+  if state.screen is :notebook | :help and ui.is_pressed(:escape) { state.go_on() }
+  if state.is_film_moving() and ui.every("film", film_tick) { state.move_film() }
+  if ui.is_pressed(:char('q')) { state.is_confirming_quit = true }
+  if state.is_confirming_quit { quit_dialog(edit state) }
+}
+
+// q is next to a, and nothing is saved.
+fn quit_dialog(edit state: App) {
+  ui.dialog("quit", "Leave the library?", () => {
+    ui.text(" This is reel {state.reel.number}. Your place won't be kept.")
+    key_line([("y", "leave"), ("n", "stay")])
+    if ui.is_pressed(:char('y')) { ui.quit() }
+    if ui.is_pressed(:char('n')) or ui.is_pressed(:escape) { state.is_confirming_quit = false }
+  })
 }
 
 fn title_bar(state: App) {
@@ -66,6 +91,12 @@ fn key_line(keys: [(Str, Str)]) {
   ui.styled_text(runs, wraps: false)
 }
 
+// A screen of text, which scrolls if it's too long for the terminal.
+fn card(screen: Screen, next: Str, content: fn()) {
+  ui.scroll(screen.name, () => ui.column(gap: 1, padding: (2, 1), content))
+  key_line([("Space", next), ("↑↓", "scroll"), ("q", "quit")])
+}
+
 fn reader(edit state: App) {
   if state.afternoon.page is some(page) {
     open_page(edit state, page)
@@ -75,7 +106,8 @@ fn reader(edit state: App) {
 
   if ui.is_pressed(:char('a')) { state.act(:zoom_in(:advertisements)) }
   if ui.is_pressed(:char('t')) { state.act(:zoom_in(:town_notes)) }
-  if state.is_film_moving() and ui.every("film", film_tick) { state.move_film() }
+  if ui.is_pressed(:char('n')) { state.open_notebook() }
+  if ui.is_pressed(:char('?')) { state.open_help() }
 }
 
 fn moving_film(edit state: App) {
@@ -87,6 +119,8 @@ fn moving_film(edit state: App) {
     ("[]", "year"),
     ("a", "ads"),
     ("t", "town notes"),
+    ("n", "notebook"),
+    ("?", "help"),
     ("q", "quit"),
   ])
 
@@ -127,7 +161,14 @@ fn open_page(edit state: App, page: Page) {
 
   desk(state)
   other_page = if page is :town_notes { ("a", "ads") } else { ("t", "town notes") }
-  key_line([("↑↓←→", "choose"), ("Enter", "show her"), ("z", "zoom out"), other_page])
+  key_line([
+    ("↑↓←→", "choose"),
+    ("Enter", "show her"),
+    ("z", "zoom out"),
+    other_page,
+    ("n", "notebook"),
+    ("?", "help"),
+  ])
 
   if ui.is_pressed(:enter) { state.act(:show(state.selected)) }
   if ui.is_pressed(:char('z')) or ui.is_pressed(:escape) { state.act(:zoom_out) }

@@ -5,8 +5,15 @@ import ./reel { Reel }
 // Runs the view with no terminal.
 type Player { state: App, session: ui.Session }
 
-fn Player.new(number: u32, size: (Int, Int) = (80, 24)) -> Player {
+fn Player.at_the_desk(number: u32, size: (Int, Int) = (80, 24)) -> Player {
   Player { state: App.new(Reel.new(number)), session: ui.Session.new(size) }
+}
+
+// Begins at the reader, having heard the first question.
+fn Player.new(number: u32) -> Player {
+  var player = Player.at_the_desk(number)
+  _ = player.press(" ")
+  player
 }
 
 fn Player.look(edit self) -> Text {
@@ -78,4 +85,91 @@ test "an issue reads the same on a second visit" {
   first_visit = player.read_issue()
   _ = player.press("}a\rt\x1b[C\rz]a\x1b[Bz[\{")
   expect player.read_issue() == first_visit
+}
+
+// Joins the screen's lines, so that a test can look for a sentence that was wrapped.
+fn prose(screen: Str) -> Text { screen.replace("┃", "").words().list().join(" ") }
+
+test "the first patron asks about her great-uncle's bakery" {
+  var player = Player.at_the_desk(1)
+  question = player.state.case().question
+  screen = prose(player.look())
+  expect screen.contains("My great-uncle, {question.firm.owner()}, kept a bakery")
+  expect screen.contains("{question.address}, {calendar.month_and_year(question.last_seen)}")
+}
+
+fn keys_for(action: afternoon.Action) -> Text {
+  match action {
+    :wind(weeks) if weeks < 0 => "[".repeat(-weeks / 52) + "\x1b[A".repeat(-weeks % 52)
+    :wind(weeks) => "]".repeat(weeks / 52) + "\x1b[B".repeat(weeks % 52)
+    :zoom_in(page) => if page is :town_notes { "t" } else { "a" }
+    :zoom_out => "z"
+    :show(index) => "\x1b[C".repeat(index) + "\r"
+  }
+}
+
+test "all three trails can be followed at the keyboard" {
+  var player = Player.at_the_desk(u32(each(1..3)))
+  for _ in 0..3 {
+    keys = player.state.case().trail.map(action => keys_for(action)).join("")
+    expect player.press(" " + keys).contains("to spare")
+    _ = player.press(" ")
+  }
+
+  expect player.look().contains("You answered 3 of 3")
+  _ = player.press(" ")
+  expect player.session.has_quit()
+}
+
+test "at closing time the answer is given, and the next patron gets a new afternoon" {
+  var player = Player.new(1)
+  expect player.press("at".repeat(24)).contains("5:00 pm")
+  screen = prose(player.press("a"))
+  expect screen.contains("The library is closing") and screen.contains("One way to find it")
+  screen_after = player.press(" ")
+  expect screen_after.contains("Miss Okafor") and screen_after.contains("2:00 pm")
+}
+
+test "the notebook keeps the clues, and costs no time" {
+  var player = Player.new(1)
+  actions = copy player.state.case().trail
+  answer = actions.find_last_where(action => action is :show(_)) else panic("nothing is shown")
+  _ = player.press(actions[..answer].map(action => keys_for(action)).join(""))
+  before = copy player.state.afternoon
+  expect before.clues.size >= 4
+
+  screen = player.press("n")
+  for clue in before.clues { expect screen.contains(calendar.short_date(clue.issue)) }
+  expect player.press(" ?").contains("Which way?")
+  expect player.press(" ").contains("Town Notes") and player.state.afternoon == before
+}
+
+test "quitting asks first" {
+  var player = Player.new(1)
+  expect player.press("q").contains("This is reel 1.")
+  expect player.press("an").contains("1:00 pm") and not player.session.has_quit()
+  _ = player.press("qy")
+  expect player.session.has_quit()
+}
+
+test "any keys work on a terminal of any size" (
+  number: u32,
+  columns: u8,
+  rows: u8,
+  choices: List<u8>,
+) {
+  var player = Player.at_the_desk(number, (columns, rows))
+  _ = player.press(" ")
+  for choice in choices.first_items(60) {
+    events = player.session.active_events()
+    player.session.send_event(events[choice % events.size])
+    expect player.look().lines().size <= rows
+    if player.session.has_quit() { return }
+  }
+}
+
+test "the film shows both ends of the reel" {
+  var player = Player.new(1)
+  expect player.press("\{".repeat(9)).contains("START OF REEL")
+  expect player.press("}".repeat(9)).contains("END OF REEL")
 }

@@ -28,10 +28,12 @@ fn main() {
   :started(child) = exec.start("{program} 1", options) else panic("it didn't start")
   terminal = Exec.stream(child, :input) else panic("it has no terminal")
   var screen = tui.Pane.new(80, 24, 0)
-  wait_for(terminal, edit screen, "1:00 pm")
-  terminal.add("]".bytes)
+  wait_for(terminal, edit screen, "great-uncle")
+  terminal.add(" ]".bytes)
   wait_for(terminal, edit screen, "1:01 pm")
-  terminal.add("q".bytes)
+  terminal.add("t".bytes)
+  wait_for(terminal, edit screen, "Town Notes, 1 of")
+  terminal.add("qy".bytes)
 
   // Read to the end, since it can't end while the terminal's buffer is full.
   while tasks.limit_waits(10s, () => terminal.next()) is not none {}

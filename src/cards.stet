@@ -1,0 +1,146 @@
+// The screens that are only text.
+import extra/term_ui as ui
+import ./afternoon { Clue }
+import ./app { App }
+import ./calendar { long_date, short_date }
+import ./clock
+import ./front_page
+import ./patrons { Patron }
+import ./stories
+import ./styles
+import ./trail
+
+fn heading(text: Str) { ui.text(text, style: styles.accent) }
+
+pub fn request(state: App) {
+  patron = state.patron()
+  heading("{patron.day}, at the reference desk. {patron.title} has a question.")
+  for speech in patron.request(state.case().question) { ui.text("“{speech}”") }
+  ui.text(
+    "You have {front_page.title(state.reel.town)} for {calendar.first_year} to {calendar.last_year}, on one reel with no index. One paragraph in its Town Notes has the answer. Show it to her before the library closes at five."
+  )
+  prices()
+}
+
+fn prices() {
+  ui.text(
+    "Winding takes about a minute a year. Zooming in on a page takes {clock.length(afternoon.time_to_read)}, and asking what she makes of a paragraph takes {clock.length(afternoon.time_to_show)}. Thinking is free.",
+    style: styles.muted,
+  )
+}
+
+pub fn notebook(state: App) {
+  known = state.afternoon.findings
+  question = known.question
+  ui.column(() => {
+    heading("{question.firm.name()}, kept by {question.firm.owner()}")
+    entry("Was at", "{question.address}, in {calendar.month_and_year(question.last_seen)}")
+    entry("Moved to", known.last_address.map(address => address.text()) else "?")
+    entry(
+      "Closed",
+      "{long_date(known.earliest)} to {long_date(known.latest)} ({known.issues_left().with_noun("issue", "issues")})",
+    )
+  })
+
+  if state.afternoon.clues.is_empty() {
+    ui.text("Clues that you show her are written down here.", style: styles.muted)
+  } else {
+    clue_list("Clues", state.afternoon.clues)
+  }
+}
+
+pub fn help() {
+  ui.column(() => {
+    heading("Keys")
+    entry("↑ ↓  ← →", "Wind a week, or a season. On a page, choose a paragraph.")
+    entry("[ ]  \{ }", "Wind a year, or five years.")
+    entry("a  t  z", "Zoom in on the advertisements or the town notes, or zoom out.")
+    entry("Enter", "Show her the paragraph. The answer wins, and takes no time.")
+    entry("n", "Look at your notebook.")
+  })
+
+  ui.column(() => {
+    heading("Which way?")
+    entry("Later", "The shop advertises, moves, or has an anniversary.")
+    entry("Earlier", "It's fondly remembered, or another shop has its last address.")
+    entry(
+      "Headlines",
+      "People date things by public works, whose openings and birthdays make the front page.",
+    )
+    entry("Careful", "A shop skips many weeks, so silence is only a hint.")
+    entry("The gauge", "Its thick part is where the answer can still be.")
+  })
+
+  prices()
+}
+
+pub fn verdict(state: App) {
+  (town, case) = (state.reel.town, state.case())
+  shop =
+    town.shop_of(case.question.firm) else panic("every question is about one of the town's shops")
+  story = stories.of(shop.firm, shop.fate)
+  is_answered = state.afternoon.outcome == :answered
+
+  heading(
+    if is_answered {
+      "Found, with {clock.length(state.afternoon.time_left)} to spare."
+    } else {
+      "The library is closing. This is the paragraph that you missed."
+    }
+  )
+
+  ui.column(padding: (2, 1), style: styles.newsprint, () => {
+    ui.text("{story.heading.upper_ascii()} · {long_date(shop.closed)}", style: styles.bold_print)
+    ui.text(story.farewell, style: styles.newsprint)
+  })
+
+  if is_answered {
+    ui.text("{state.patron().title} reads it twice. “{story.reaction}”")
+    clue_list("How you found it", state.afternoon.clues)
+  } else {
+    clue_list(
+      "One way to find it",
+      trail.follow(town, case.question, case.time_allowed, case.trail).clues,
+    )
+  }
+}
+
+fn clue_list(title: Str, clues: [Clue]) {
+  ui.column(() => {
+    heading(title)
+    for clue in clues { entry(short_date(clue.issue), patrons.deduction(clue)) }
+  })
+}
+
+fn entry(label: Str, text: Str) {
+  ui.row(gap: 2, () => {
+    ui.label(label, style: styles.muted, width: :fixed(11))
+    ui.text(text, width: :fill)
+  })
+}
+
+table reputation(answered: Size) -> Str {
+  0    => "You now know a great deal about loose hogs."
+  1    => "One family has its story back."
+  2    => "Word gets around. Somebody leaves a jar of pickles on your desk."
+  else => "The trustees see no need to pay for an index, as long as they have you."
+}
+
+pub fn summary(state: App) {
+  played = state.earlier + [state.afternoon]
+  heading("Reel {state.reel.number} goes back in its box.")
+  ui.column(() => {
+    for index, one in played {
+      ending = if one.outcome == :answered {
+        "found at {clock.time_of_day(one.time_left)}"
+      } else {
+        "not found"
+      }
+
+      entry(Patron.all[index].day, "{one.findings.question.firm.name()}, {ending}")
+    }
+  })
+
+  answered = played.count(one => one.outcome == :answered)
+  ui.text("You answered {answered} of {played.size}. {reputation(answered)}")
+}
