@@ -7,8 +7,8 @@
   patron's words and the printed pages alone, without knowing where the answer is.
 
 ## Rules that must always hold
-1. Every notice agrees with one history of the town, in which no two shops share a name, or an
-   address at the same time.
+1. Every notice agrees with one history of the town, in which no two shops share a name, or have
+   one address or one trade at the same time.
 2. No shop advertises before it opens or after it closes.
 3. A clue never sends me the wrong way.
 4. Every question has a trail of clues that I can follow in the time allowed.

@@ -62,7 +62,7 @@ pub fn help() {
   ui.column(() => {
     heading("Which way?")
     entry("Later", "The shop advertises, moves, or has an anniversary.")
-    entry("Earlier", "It's fondly remembered, or another shop has its last address.")
+    entry("Earlier", "It's remembered, or another has its trade or last address.")
     entry(
       "Headlines",
       "People date things by public works, whose openings and birthdays make the front page.",

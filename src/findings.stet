@@ -12,7 +12,7 @@ pub data Question { firm: Firm, address: Address, last_seen: Issue }
 pub spec fn is_about(question: Question, shop: Shop) -> Bool {
   question.firm == shop.firm
     and question.address == shop.first_address
-    and question.last_seen < shop.closed <= last_issue
+    and shop.opened <= question.last_seen < shop.closed <= last_issue
 }
 
 // A memory dates the closing by a public work, whose opening then has to be found in the headlines.
@@ -29,7 +29,7 @@ pub type Findings {
 
 pub spec fn Findings.are_right(self, town: Town, shop: Shop) -> Bool {
   is_about(@question, shop)
-    and @earliest <= shop.closed <= @latest
+    and shop.opened < @earliest <= shop.closed <= @latest
     and (@last_address is none
       or (shop.move is some(move) and @last_address == move.to and move.week < @earliest))
     and if @lead is :open(work, years_after) {
@@ -50,7 +50,11 @@ pub fn Findings.issues_left(self) -> Int { @latest - @earliest + 1 }
 // Returns what's known once this notice has been seen in this issue.
 pub fn Findings.with_notice(self, notice: Notice, issue: Issue) -> Findings {
   :about(firm, item) = notice else return self
-  if firm == @question.firm { @with_own_news(item, issue) } else { @with_other_news(item, issue) }
+  if firm == @question.firm {
+    @with_own_news(item, issue)
+  } else {
+    @with_other_news(firm, item, issue)
+  }
 }
 
 fn Findings.with_own_news(self, item: News, issue: Issue) -> Findings {
@@ -74,11 +78,12 @@ fn Findings.with_own_news(self, item: News, issue: Issue) -> Findings {
   }
 }
 
-// Another shop at the last address, after ours was seen there, can only have come once ours had
-// closed.
-fn Findings.with_other_news(self, item: News, issue: Issue) -> Findings {
+// A shop that has taken over our shop's trade or its last address, after ours was seen, can only
+// have come once ours had closed.
+fn Findings.with_other_news(self, other: Firm, item: News, issue: Issue) -> Findings {
   (address, arrived_by) = tenancy(item, issue) else return self
-  if @last_address == address and issue >= @earliest { @not_after(arrived_by) } else { self }
+  has_taken_over = other.trade == @question.firm.trade or @last_address == address
+  if has_taken_over and issue >= @earliest { @not_after(arrived_by) } else { self }
 }
 
 // Returns where the news places its shop, and the latest week in which that shop can have arrived.

@@ -43,3 +43,9 @@ test "a memory and the right headline give the year" {
   expect calendar.long_date(dated.latest) == "December 29, 1939"
   expect dated.with_notice(memory, 1400) == dated
 }
+
+test "a later bakery points back, and an earlier one proves nothing" {
+  rival = Firm { ..laundry.firm, trade: :baker }
+  expect start.with_notice(:about(rival, :opening(river_road)), 1030).span() == (201, 1030)
+  expect start.with_notice(:about(rival, :opening(river_road)), 10) == start
+}

@@ -22,7 +22,7 @@ pub table page_for(item: News) -> Page {
 // Most news misses some issues, so a silent page proves nothing.
 fn percent_printed(item: News, shop: Shop, issue: Issue) -> Int {
   match item {
-    :advertisement(_, _, _) => 55
+    :advertisement(_, _, _) => 62
     :to_let(_, _) | :portent(_) => 60
     :thanks(_) => 50
     :opening(_) | :removal(_, _) | :anniversary(_, _) => 80

@@ -24,7 +24,7 @@ pub fn Patron.request(self, question: Question) -> List<Text> {
   }
 
   [
-    "My {relative}, {firm.owner()}, kept a {firm.trade.noun} in this town. All I have is {keepsake}: {firm.name()}, {question.address}, {month_and_year(question.last_seen)}.",
+    "My {relative}, {firm.owner()}, kept the {firm.trade.noun} here. The town never had two at once. All I have is {keepsake}: {firm.name()}, {question.address}, {month_and_year(question.last_seen)}.",
     "I know that it moved once, though not where to, and that it was gone by 1960. Nobody would ever tell me why. Can you find out what became of it?",
   ]
 }
@@ -39,8 +39,15 @@ pub fn deduction(clue: Clue) -> Text {
   match clue.evidence {
     :headline(landmark) => "The {landmark.work.title} opened in {year_of(landmark.opened)}, so the year to search is {year_of(known.earliest)}."
     :notice(:about(firm, item)) if firm == known.question.firm => from_own_news(item, known)
-    :notice(:about(firm, _)) =>
-      "{firm.name()} had its last address by {month_and_year(known.latest)}. Look earlier."
+    :notice(:about(firm, _)) => {
+      taken = if firm.trade == known.question.firm.trade {
+        "its customers"
+      } else {
+        "its last address"
+      }
+
+      "{firm.name()} had {taken} by {month_and_year(known.latest)}. Look earlier."
+    }
     :notice(:filler(_, _)) => panic("filler is never a clue")
   }
 }
@@ -74,6 +81,8 @@ pub fn dismissal(notice: Notice, issue: calendar.Issue, known: Findings) -> Text
 
   if firm == known.question.firm {
     "That's our {shop}, but it gets us no closer than we were."
+  } else if firm.trade == known.question.firm.trade {
+    "That {shop} was before or after ours, but it gets us no closer than we were."
   } else if address == known.question.address {
     "That's the old address. But the {shop} moved, you know, so a stranger there proves nothing."
   } else if address is not none and address == known.last_address {

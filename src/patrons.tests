@@ -27,3 +27,6 @@ test "a headline gives the year" {
 }
 
 expect dismissal(:about(hat_shop.firm, :opening(mill_street)), 520, moved).contains("old address")
+
+expect deduce(Firm { ..laundry.firm, trade: :baker }, :opening(mill_street), 1030)
+  == "Lund's Bakery had its customers by September 1939. Look earlier."

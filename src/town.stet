@@ -89,8 +89,10 @@ pub fn Stay.overlaps(self, other: Stay) -> Bool {
   @address == other.address and @from < other.until and other.from < @until
 }
 
+// A town this small has only one shop of each trade at a time.
 fn Shop.clashes_with(self, other: Shop) -> Bool {
   @firm.surname == other.firm.surname
+    or (@firm.trade == other.firm.trade and @opened < other.closed and other.opened < @closed)
     or @first_stay().overlaps(other.first_stay())
     or @first_stay().overlaps(other.last_stay())
     or @last_stay().overlaps(other.first_stay())

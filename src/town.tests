@@ -16,3 +16,9 @@ test "a shop may follow another at once, but not overlap it" {
 test "two shops can't have one name" {
   expect bakery.clashes_with(Shop { ..laundry, firm: Firm { ..laundry.firm, surname: "Novak" } })
 }
+
+test "two shops of one trade can't be open together" {
+  rival = Shop { ..hat_shop, firm: Firm { ..hat_shop.firm, trade: :baker } }
+  expect bakery.clashes_with(Shop { ..rival, opened: 999 })
+  expect not bakery.clashes_with(Shop { ..rival, opened: 1000 })
+}

@@ -155,7 +155,7 @@ fn open_page(edit state: App, page: Page) {
       state.selected,
       2,
       gap: 2,
-      tile: index => { paragraph_tile(paragraphs[index], index == state.selected) },
+      tile: index => paragraph_tile(paragraphs[index], index == state.selected),
     )
   })
 
@@ -176,11 +176,8 @@ fn open_page(edit state: App, page: Page) {
 
 fn paragraph_tile(paragraph: Paragraph, is_selected: Bool) {
   style = if is_selected { styles.selected_print } else { styles.newsprint }
-  ui.label("{if is_selected { "▶ " } else { "" }}{paragraph.heading.upper_ascii()}", style: Style {
-    ..style,
-    bold: true,
-  })
-
+  marker = if is_selected { "▶ " } else { "" }  // for a terminal with no colors
+  ui.label(marker + paragraph.heading.upper_ascii(), style: Style { ..style, bold: true })
   ui.text(paragraph.body, style: style)
   ui.label("")
 }

@@ -94,7 +94,7 @@ test "the first patron asks about her great-uncle's bakery" {
   var player = Player.at_the_desk(1)
   question = player.state.case().question
   screen = prose(player.look())
-  expect screen.contains("My great-uncle, {question.firm.owner()}, kept a bakery")
+  expect screen.contains("My great-uncle, {question.firm.owner()}, kept the bakery")
   expect screen.contains("{question.address}, {calendar.month_and_year(question.last_seen)}")
 }
 

@@ -39,7 +39,9 @@ pub fn paragraph(notice: Notice, issue: Issue) -> Paragraph {
 
 fn shop_news(firm: Firm, item: News, issue: Issue) -> (Text, Text) {
   shop = firm.name()
-  turn = issue + firm.owner().size  // This varies the wording between weeks, and between shops.
+
+  // This varies the wording between weeks, and between shops.
+  turn = issue + shop.bytes.sum(byte => Int(byte))
 
   match item {
     :advertisement(address, since, formerly) => {
@@ -70,11 +72,24 @@ fn shop_news(firm: Firm, item: News, issue: Issue) -> (Text, Text) {
     )
     :memory(work, years_after) => {
       when = year_by_landmark(work, years_after)
-      match turn % 3 {
+      match turn % 7 {
         0 => ("A Wager Settled", "To end a dispute at the lodge: {shop} closed {when}.")
         1 => (
           "Still Missed",
           "A reader writes that nothing has been right since {shop} closed, {when}.",
+        )
+        2 => ("Please Call", "A parcel is still unclaimed from {shop}, which closed {when}.")
+        3 => (
+          "Answers to Readers",
+          "To Curious: {shop} closed {when}. Your other question is not fit to print.",
+        )
+        4 => (
+          "School Essays",
+          "The sixth grade, writing on Our Town, finds that {shop} closed {when}.",
+        )
+        5 => (
+          "Behind the Times",
+          "A traveling man asked the way on Monday to {shop}, which closed {when}.",
         )
         else => ("Turned Up", "A barn has yielded a sign from {shop}, which closed {when}.")
       }
