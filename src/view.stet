@@ -59,7 +59,8 @@ pub fn show(edit state: App) {
 // q is next to a, and nothing is saved.
 fn quit_dialog(edit state: App) {
   ui.dialog("quit", "Leave the library?", () => {
-    ui.text(" This is reel {state.reel.number}. Your place won't be kept.")
+    ui.label(" This is reel {state.reel.number}.")
+    ui.label(" Your place on it won't be kept.")
     key_line([("y", "leave"), ("n", "stay")])
     if ui.is_pressed(:char('y')) { ui.quit() }
     if ui.is_pressed(:char('n')) or ui.is_pressed(:escape) { state.is_confirming_quit = false }
