@@ -15,3 +15,13 @@
 5. One paragraph on the reel answers the question, and nothing else wins.
 6. An issue reads the same whenever I come back to it.
 7. The clock charges me just what it says it will, and never runs past closing time.
+
+## Other rules
+- The reel has every Friday from 1920 to 1959, and each afternoon starts at the patron's own date.
+- A shop that's asked about has moved exactly once, and its patron knows only the first address.
+- "The year after" and "2 years before" count calendar years.
+- An open shop misses about two issues in five, so a silent page proves nothing.
+- Zooming in on a page again costs its time again.
+- The gauge and the notebook take in only what the patron is shown, and the headline of a public
+  work that she has been shown a memory of.
+- Nothing is saved.
