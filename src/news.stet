@@ -24,6 +24,11 @@ pub type News =
 
 // Whether no shop has had the address from the end of this stay until this issue.
 fn has_stood_empty(town: Town, stay: Stay, issue: Issue) -> Bool {
+  // An address is never offered while a shop trades there.
+  claim if result {
+    every shop in town.shops { shop.stay_in(issue)?.address != stay.address }
+  }
+
   vacancy = Stay { address: stay.address, from: stay.until, until: issue + 1 }
   stay.until <= issue
     and town.shops.all(

@@ -81,6 +81,15 @@ pub fn Shop.last_stay(self) -> Stay {
 }
 
 pub fn Shop.stay_in(self, week: Int) -> Stay? {
+  claim (result is not none) == (@opened <= week < @closed)
+  claim if result is some(stay) {
+    if @move is some(move) and move.week <= week {
+      stay == Stay { address: move.to, from: move.week, until: @closed }
+    } else {
+      stay == Stay { address: @first_address, from: @opened, until: @move?.week else @closed }
+    }
+  }
+
   if not @is_open(week) { return none }
   if @move is some(move) and week >= move.week { @last_stay() } else { @first_stay() }
 }
