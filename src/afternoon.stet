@@ -43,12 +43,20 @@ pub type Afternoon {
 pub fn Afternoon.new(question: Question, time_allowed: Duration) -> Afternoon {
   require time_allowed >= 0s
   claim result.findings == Findings.new(question) and result.time_left == time_allowed
+  claim result.issue == question.last_seen and result.page is none
+  claim result.outcome == :searching and result.clues.is_empty()
 
   Afternoon { time_left: time_allowed, issue: question.last_seen, findings: Findings.new(question) }
 }
 
 // Returns the paragraphs that can be read now. There are none until the player zooms in.
 pub fn Afternoon.notices(self, town: Town) -> List<Notice> {
+  claim if @page is some(open) {
+    result == paper.read(town, @issue, open)
+  } else {
+    result.is_empty()
+  }
+
   page = @page else return []
   paper.read(town, @issue, page)
 }
@@ -73,6 +81,17 @@ spec fn price(before: Afternoon, notices: [Notice], action: Action) -> Duration 
   }
 }
 
+// Where the film is, and which page is open, once an action has been carried out.
+spec fn is_carried_out(action: Action, before: Afternoon, after: Afternoon) -> Bool {
+  match action {
+    :wind(weeks) =>
+      after.issue == max(0, min(before.issue + weeks, last_issue)) and after.page is none
+    :zoom_in(page) => after.issue == before.issue and after.page == page
+    :zoom_out => after.issue == before.issue and after.page is none
+    :show(_) => after.issue == before.issue and after.page == before.page
+  }
+}
+
 pub fn Afternoon.act(edit self, town: Town, action: Action) {
   // An action costs just its price, and the afternoon ends only by the answer or by the clock.
   claim if old @outcome != :searching {
@@ -84,6 +103,21 @@ pub fn Afternoon.act(edit self, town: Town, action: Action) {
       and @time_left == old @time_left - price(old self, (old self).notices(town), action)
   } else {
     @outcome == :out_of_time and @time_left == 0s
+  }
+
+  // An action that there's time for is carried out, and any other leaves the film alone.
+  claim if old @outcome == :searching and @outcome != :out_of_time {
+    is_carried_out(action, old self, self)
+  } else {
+    @issue == old @issue and @page == old @page
+  }
+
+  // Nobody wins anywhere but at the town notes of the week in which the patron's shop closed.
+  claim @findings.question == old @findings.question
+  claim if old @outcome == :searching and @outcome == :answered {
+    @page == Page.town_notes and every shop in town.shops {
+      if shop.firm == @findings.question.firm { @issue == shop.closed }
+    }
   }
 
   // Whatever the player does, the clues never rule out the issue that has the answer.

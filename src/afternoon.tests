@@ -23,6 +23,30 @@ test "winding costs seconds, and stops at the ends of the reel" {
   expect afternoon.notices(millbrook).is_empty()
 }
 
+test "a page stays open until the film is wound or zoomed out" {
+  (action, issue, page): (Action, Issue, Page?) = each(
+    (:wind(3), 303, none),
+    (:wind(0), 300, none),
+    (:zoom_out, 300, none),
+    (:zoom_in(:advertisements), 300, :advertisements),
+    (:zoom_in(:town_notes), 300, :town_notes),
+    (:show(0), 300, :town_notes),
+    (:show(99), 300, :town_notes),
+  )
+  var afternoon = Afternoon.new(bakery_question, 4h)
+  afternoon.open(300, :town_notes)
+  afternoon.act(millbrook, action)
+  expect afternoon.issue == issue and afternoon.page == page
+}
+
+test "a wind that there's no time for leaves the film where it was" {
+  var afternoon = Afternoon.new(bakery_question, 5m + 10s)
+  afternoon.open(200, :advertisements)
+  afternoon.act(millbrook, :wind(11))
+  expect afternoon.outcome == :out_of_time
+  expect afternoon.issue == 200 and afternoon.page == Page.advertisements
+}
+
 test "the answer wins, even at the stroke of closing" {
   var afternoon = Afternoon.new(bakery_question, 800s + 5m)
   afternoon.open(1000, :town_notes)

@@ -54,7 +54,11 @@ pub fn read(town: Town, issue: Issue, page: Page) -> List<Notice> uses nothing {
     }
   }
 
-  // No closing goes unreported.
+  // A closing is reported only in the town notes, and none goes unreported.
+  claim every notice in result {
+    if notice is :about(_, :farewell(_)) { page is :town_notes }
+  }
+
   claim every shop in town.shops {
     if shop.closed == issue and page is :town_notes {
       result.has(:about(shop.firm, :farewell(shop.fate)))
@@ -76,7 +80,10 @@ pub fn read(town: Town, issue: Issue, page: Page) -> List<Notice> uses nothing {
 
 fn choose(edit rng: Rng, town: Town, shop: Shop, issue: Issue, page: Page) -> List<Notice> {
   claim every notice in result {
-    notice is :about(firm, item) and firm == shop.firm and news.is_true(item, town, shop, issue)
+    notice is :about(firm, item)
+      and firm == shop.firm
+      and news.is_true(item, town, shop, issue)
+      and page_for(item) == page
   }
 
   claim if shop.closed == issue and page is :town_notes {
