@@ -21,6 +21,8 @@
 - A shop that's asked about has moved exactly once, and its patron knows only the first address.
 - "The year after" and "2 years before" count calendar years.
 - An open shop misses about two issues in five, so a silent page proves nothing.
+- Another shop can take over a trade in the very week of the closing. If a notice leaves that open,
+  the patron says "Look here or earlier".
 - Zooming in on a page again costs its time again.
 - The gauge and the notebook take in only what the patron is shown, and the headline of a public
   work that she has been shown a memory of.

@@ -18,8 +18,9 @@ and three patrons, who allow you 4, 3 and 2½ hours. Thinking takes no time.
 | z, n, ?, q | Zoom out, look at the notebook, get help, quit | none |
 
 If the shop still advertises, moves or marks an anniversary, wind forward. If it's only remembered,
-or another shop has its trade or its last address, wind back. If it "closed the year after the iron
-bridge opened", the headlines will tell you when that was. Show her the answer to win.
+or a newer shop has its trade or its last address, wind back, but try this week's town notes too if
+the newcomer has only just come. If it "closed the year after the iron bridge opened", the headlines
+will tell you when that was. Show her the answer to win.
 
 ## What's proved
 - The facts in every notice about a shop agree with the town's history.

@@ -62,7 +62,10 @@ pub fn help() {
   ui.column(() => {
     heading("Which way?")
     entry("Later", "The shop advertises, moves, or has an anniversary.")
-    entry("Earlier", "It's remembered, or another has its trade or last address.")
+    entry(
+      "Earlier",
+      "It's remembered, or a newcomer has its trade or last address. One can come in the very week that it closes.",
+    )
     entry(
       "Headlines",
       "People date things by public works, whose openings and birthdays make the front page.",

@@ -46,7 +46,9 @@ pub fn deduction(clue: Clue) -> Text {
         "its last address"
       }
 
-      "{firm.name()} had {taken} by {month_and_year(known.latest)}. Look earlier."
+      // A newcomer can arrive in the very week of the closing.
+      advice = if known.latest < clue.issue { "Look earlier." } else { "Look here or earlier." }
+      "{firm.name()} had {taken} by {month_and_year(known.latest)}. {advice}"
     }
     :notice(:filler(_, _)) => panic("filler is never a clue")
   }

@@ -1,10 +1,15 @@
+import ./afternoon { Evidence }
+import ./calendar { Issue, last_issue }
+import ./paper { Page }
+import ./reel { Case, Reel }
 import ./sample { bakery, bakery_question, bridge, hat_shop, laundry, mill_street, river_road }
-import ./town { Firm }
+import ./trail
+import ./town { Firm, Shop, Town }
 
 const moved = Findings.new(bakery_question)
   .with_notice(:about(bakery.firm, :removal(mill_street, river_road)), 502)
 
-fn deduce(firm: Firm, item: News, issue: calendar.Issue) -> Text {
+fn deduce(firm: Firm, item: News, issue: Issue) -> Text {
   notice: Notice = :about(firm, item)
   deduction(Clue { issue, evidence: :notice(notice), findings: moved.with_notice(notice, issue) })
 }
@@ -28,5 +33,140 @@ test "a headline gives the year" {
 
 expect dismissal(:about(hat_shop.firm, :opening(mill_street)), 520, moved).contains("old address")
 
-expect deduce(Firm { ..laundry.firm, trade: :baker }, :opening(mill_street), 1030)
-  == "Lund's Bakery had its customers by September 1939. Look earlier."
+test "a rival that may have come this very week doesn't rule this issue out" {
+  rival = Firm { ..laundry.firm, trade: :baker }
+  expect deduce(rival, :opening(mill_street), 1030)
+    == "Lund's Bakery had its customers by September 1939. Look here or earlier."
+  expect deduce(rival, :anniversary(mill_street, 1), 1083)
+    == "Lund's Bakery had its customers by September 1939. Look earlier."
+}
+
+// Whether a player who is at this issue, and does as the words say, comes toward the answer. This
+// goes by the words and the history alone, and refuses any words that it doesn't know.
+fn is_good_advice(words: Str, issue: Issue, town: Town, shop: Shop) -> Bool {
+  weeks_ahead = shop.closed - issue
+  if words.ends_with(". Look later.") { return weeks_ahead > 0 }
+  if words.ends_with(". Look a little later.") { return 0 < weeks_ahead <= 13 }
+  if words.ends_with(". Look earlier.") { return weeks_ahead < 0 }
+  if words.ends_with(". Look a little earlier.") { return -104 <= weeks_ahead < 0 }
+  if words.ends_with(". Look here or earlier.") { return weeks_ahead <= 0 }
+  if words == "The answer itself." { return weeks_ahead == 0 }
+
+  year = calendar.date_of(shop.closed).year
+  words == "It closed in the week of {long_date(shop.closed)}. Try those town notes."
+    or town.landmarks.any(landmark => {
+      opened = calendar.date_of(landmark.opened).year
+      when = wording.year_by_landmark(landmark.work, year - opened)
+      words == "It closed {when}. Find that headline."
+        or words == "The {landmark.work.title} opened in {opened}, so the year to search is {year}."
+    })
+}
+
+// Whether what she says of the shops, before the advice, is so.
+fn has_true_reasons(words: Str, issue: Issue, town: Town, shop: Shop) -> Bool {
+  if words.starts_with("Still in business") {
+    address = shop.stay_in(issue)?.address else return false
+    place = if address == shop.first_address { "at" } else { "but moved to" }
+    return words.contains(", {place} {address}.") or words.contains("something's afoot")
+  }
+
+  last_address = shop.last_stay().address
+  if words.starts_with("Gone") {
+    return words.contains(" {last_address} still empty")
+      and town.shops.all(other => other.stay_in(issue)?.address != last_address)
+  }
+
+  (name, some(rest)) = words.cut_text(" had its ") else return true
+  other = town.shops.first_where(other => other.firm.name() == name) else return false
+  any week in shop.closed..=issue {
+    (other.firm.trade == shop.firm.trade
+        and other.opened <= week
+        and rest.starts_with("customers by {month_and_year(week)}."))
+      or (other.stay_in(week)?.address == last_address
+        and rest.starts_with("last address by {month_and_year(week)}."))
+  }
+}
+
+// What she might know by the time that she's shown a paragraph: nothing, only the new address, only
+// a memory, or whatever she knows at some point along the trail.
+fn states_of_knowledge(town: Town, case: Case, shop: Shop) -> List<Findings> {
+  start = Findings.new(case.question)
+  move = shop.move else panic("a shop that's asked about has moved")
+  var states: List<Findings> = [
+    start,
+    start.with_notice(:about(shop.firm, :removal(shop.first_address, move.to)), move.week),
+  ]
+
+  for item in news.about(town, shop, last_issue) {
+    states.push(start.with_notice(:about(shop.firm, item), last_issue))
+  }
+
+  played = trail.follow(town, case.question, case.time_allowed, case.trail)
+  states + played.clues.map(clue => clue.findings)
+}
+
+// Shows each patron every paragraph on the reel and every opening's headline, and returns whatever
+// she says that's wrong.
+fn wrong_words(reel: Reel) -> List<Text> {
+  town = reel.town
+  var evidence = town.landmarks.map(landmark => (landmark.opened, Evidence.headline(landmark)))
+  for issue in 0..=last_issue {
+    for page in Page.all {
+      for notice in paper.read(town, issue, page) { evidence.push((issue, :notice(notice))) }
+    }
+  }
+
+  var wrong = List<Text>()
+  for case in reel.cases {
+    shop = town.shop_of(case.question.firm) else panic("there's no such shop")
+    var said = Set<(Issue, Text)>()
+    for known in states_of_knowledge(town, case, shop) {
+      for (issue, seen) in evidence {
+        learned = match seen {
+          :notice(notice) => known.with_notice(notice, issue)
+          :headline(landmark) => known.with_headline(landmark)
+        }
+
+        if learned != known {
+          said.add((issue, deduction(Clue { issue, evidence: seen, findings: learned })))
+        }
+      }
+    }
+
+    expect said.size > 200
+    for (issue, words) in said {
+      if not (is_good_advice(words, issue, town, shop)
+          and has_true_reasons(words, issue, town, shop)) {
+        wrong.push("{long_date(issue)}: {words}")
+      }
+    }
+  }
+
+  wrong
+}
+
+// On reels 106 and 295, a rival opens in the very issue that has the answer.
+test "no paragraph on a reel makes her send the player the wrong way" {
+  set_time_limit(120s)
+  expect wrong_words(Reel.new(each(0, 1, 2, 106, 295))) == []
+}
+
+test "a paragraph that's no help gets no directions" {
+  reel = Reel.new(1)
+  case = reel.cases[0]
+  shop = reel.town.shop_of(case.question.firm) else panic("there's no such shop")
+  var said = Set<Text>()
+  for known in states_of_knowledge(reel.town, case, shop)[..2] {
+    for issue in 0..=last_issue {
+      for page in Page.all {
+        for notice in paper.read(reel.town, issue, page) {
+          said.add(dismissal(notice, issue, known))
+        }
+      }
+    }
+  }
+
+  for words in said {
+    expect not ["Look", "Try", "Find", "earlier", "later"].any(word => words.contains(word))
+  }
+}
