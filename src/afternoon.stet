@@ -29,6 +29,17 @@ pub type Evidence = notice(Notice) | headline(Landmark)
 // Something that told the patron more than she knew, and what she knew afterward.
 pub data Clue { issue: Issue, evidence: Evidence, findings: Findings }
 
+// Whether the clue is printed in this town's paper, and adds just what it says to what was known.
+pub spec fn Clue.follows_from(self, known: Findings, town: Town) -> Bool {
+  @findings != known and match @evidence {
+    :notice(notice) =>
+      paper.agrees(notice, town, @issue) and @findings == known.with_notice(notice, @issue)
+    :headline(landmark) => town.landmarks.has(landmark)
+      and @issue == landmark.opened
+      and @findings == known.with_headline(landmark)
+  }
+}
+
 pub type Afternoon {
   pub readonly time_left: Duration,
   pub readonly issue: Issue,
@@ -92,6 +103,15 @@ spec fn is_carried_out(action: Action, before: Afternoon, after: Afternoon) -> B
   }
 }
 
+// Whether the clue is the paragraph that was shown, or a headline that's on the screen afterward.
+spec fn is_in_view(clue: Clue, action: Action, notices: [Notice], after: Afternoon) -> Bool {
+  match clue.evidence {
+    :notice(notice) =>
+      action is :show(index) and notices.get(index) == notice and clue.issue == after.issue
+    :headline(_) => after.page is none and after.issue - 6 <= clue.issue <= after.issue + 6
+  }
+}
+
 pub fn Afternoon.act(edit self, town: Town, action: Action) {
   // An action costs just its price, and the afternoon ends only by the answer or by the clock.
   claim if old @outcome != :searching {
@@ -118,6 +138,22 @@ pub fn Afternoon.act(edit self, town: Town, action: Action) {
     @page == Page.town_notes and every shop in town.shops {
       if shop.firm == @findings.question.firm { @issue == shop.closed }
     }
+  }
+
+  // Nothing is learned but from one clue that's in view, and that clue is written down.
+  claim (@findings == old @findings and @clues == old @clues)
+    or (@clues.last() is some(clue)
+      and @clues == old @clues + [clue]
+      and @findings == clue.findings
+      and clue.follows_from(old @findings, town)
+      and is_in_view(clue, action, (old self).notices(town), self))
+
+  // The patron takes in whatever there's time to show her.
+  claim if old @outcome == :searching
+      and @outcome != :out_of_time
+      and action is :show(index)
+      and (old self).notices(town).get(index) is some(notice) {
+    @findings == (old @findings).with_notice(notice, @issue)
   }
 
   // Whatever the player does, the clues never rule out the issue that has the answer.
