@@ -51,6 +51,14 @@ pub fn App.go_on(edit self) {
 }
 
 pub fn App.act(edit self, action: Action) {
+  // What the patron says of a new clue sends the player toward the answer.
+  claim every shop in @reel.town.shops {
+    if (old @afternoon).findings.are_right(@reel.town, shop)
+        and @afternoon.clues.get((old @afternoon).clues.size) is some(clue) {
+      patrons.points_the_right_way(@remark, clue.issue, shop.closed)
+    }
+  }
+
   before = @afternoon
   @afternoon.act(@reel.town, action)
   if @afternoon.page != before.page { @selected = 0 }

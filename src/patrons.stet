@@ -1,9 +1,10 @@
 // The people who bring the questions, and what they make of each paragraph.
 import ./afternoon { Clue }
-import ./calendar { long_date, month_and_year, year_of }
+import ./calendar { Issue, Week, long_date, month_and_year, year_of }
 import ./findings { Findings, Question }
 import ./news { News }
 import ./paper { Notice }
+import ./town { Shop, Town }
 import ./wording
 
 // There's one for each of a reel's cases, in order.
@@ -33,8 +34,42 @@ pub fn first_remark(question: Question) -> Text {
   "It was in business in {month_and_year(question.last_seen)}, so wind on some years and try the advertisements. Do show me whatever you find."
 }
 
+// Whether these words about an issue end in advice that takes a player toward the closing.
+pub spec fn points_the_right_way(words: Str, issue: Issue, closed: Week) -> Bool {
+  (words.ends_with("Look later.") and issue < closed)
+    or (words.ends_with("Look a little later.") and issue < closed <= issue + 13)
+    or (words.ends_with("Look earlier.") and closed < issue)
+    or (words.ends_with("Look a little earlier.") and closed < issue)
+    or (words.ends_with("Look here or earlier.") and closed <= issue)
+    or (words.ends_with("Find that headline.") and closed < issue)
+    or (words.ends_with("The answer itself.") and closed == issue)
+    or words.ends_with("the week of {long_date(closed)}. Try those town notes.")
+    or words.ends_with("the year to search is {year_of(closed)}.")
+}
+
+// What the patron takes a clue to mean, set against the week of the closing.
+pub spec fn fits(clue: Clue, closed: Week) -> Bool {
+  known = clue.findings
+  match clue.evidence {
+    :headline(_) => year_of(known.earliest) == year_of(closed)
+    :notice(:about(firm, item)) if firm == known.question.firm => match item {
+      :portent(_) => clue.issue < closed <= clue.issue + 13
+      :farewell(_) => closed == clue.issue
+      :thanks(_) => closed == known.earliest
+      :to_let(_, none) | :memory(_, _) => closed < clue.issue
+      else => clue.issue < closed
+    }
+    :notice(:about(_, _)) => closed <= known.latest <= clue.issue
+    :notice(:filler(_, _)) => false
+  }
+}
+
 // Says what follows from a clue.
 pub fn deduction(clue: Clue) -> Text {
+  claim every closed: Week {
+    if fits(clue, closed) { points_the_right_way(result, clue.issue, closed) }
+  }
+
   known = clue.findings
   match clue.evidence {
     :headline(landmark) => "The {landmark.work.title} opened in {year_of(landmark.opened)}, so the year to search is {year_of(known.earliest)}."
@@ -76,7 +111,7 @@ fn from_own_news(item: News, known: Findings) -> Text {
 }
 
 // Says why a paragraph is no help.
-pub fn dismissal(notice: Notice, issue: calendar.Issue, known: Findings) -> Text {
+pub fn dismissal(notice: Notice, issue: Issue, known: Findings) -> Text {
   shop = known.question.firm.trade.noun
   :about(firm, item) = notice else return "How nice. But what has it to do with the {shop}?"
   address = findings.tenancy(item, issue).map(((place, _)) => place)
@@ -92,4 +127,9 @@ pub fn dismissal(notice: Notice, issue: calendar.Issue, known: Findings) -> Text
   } else {
     "I can't see what {firm.name()} tells us about the {shop}."
   }
+}
+
+pub proof fn every_clue_fits(clue: Clue, known: Findings, town: Town, shop: Shop) {
+  require town.shops.has(shop), known.are_right(town, shop), clue.follows_from(known, town)
+  claim fits(clue, shop.closed)
 }

@@ -1,10 +1,10 @@
 import ./afternoon { Evidence }
-import ./calendar { Issue, last_issue }
+import ./calendar { last_issue }
 import ./paper { Page }
 import ./reel { Case, Reel }
 import ./sample { bakery, bakery_question, bridge, hat_shop, laundry, mill_street, river_road }
 import ./trail
-import ./town { Firm, Shop, Town }
+import ./town { Firm }
 
 const moved = Findings.new(bakery_question)
   .with_notice(:about(bakery.firm, :removal(mill_street, river_road)), 502)

@@ -1,5 +1,6 @@
 import ./calendar
 import ./front_page
+import ./patrons
 import ./reel { Reel }
 
 // Runs the view with no terminal.
@@ -119,6 +120,26 @@ test "all three trails can be followed at the keyboard" {
   expect player.look().contains("You answered 3 of 3")
   _ = player.press(" ")
   expect player.session.has_quit()
+}
+
+test "along a trail, the screen has the right issue, the right page and all of the patron's advice" {
+  var player = Player.new(u32(each(1, 2, 106))), heard = 0
+  for action in copy player.state.case().trail {
+    screen = prose(player.press(keys_for(action)))
+    played = player.state.afternoon
+    if played.outcome != :searching { break }
+
+    date = calendar.long_date(played.issue)
+    expect screen.contains(
+      if played.page is some(page) { "{date} {page.title}, " } else { "Friday, {date}" }
+    )
+    if played.clues.last() is some(clue) {
+      expect screen.contains("“{calendar.long_date(clue.issue)}. {patrons.deduction(clue)}”")
+      heard = played.clues.size
+    }
+  }
+
+  expect heard >= 4
 }
 
 test "at closing time the answer is given, and the next patron gets a new afternoon" {
