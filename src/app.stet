@@ -17,9 +17,16 @@ pub type App {
   pub readonly remark: Text,  // what the patron said last
   pub is_confirming_quit: Bool = false,
 }
+  // Whatever the player has done, the issues that are left include the one with the answer.
+  claim any shop in @reel.town.shops { @afternoon.findings.are_right(@reel.town, shop) }
+
+  // The reel never changes under the player, so neither does anything that's printed from it.
+  claim every method { @reel == old @reel }
 
 // Begins the first of the reel's cases that hasn't been played.
 pub fn App.new(take reel: Reel, take earlier: List<Afternoon> = []) -> App {
+  claim result.reel == old reel
+
   Case { question, time_allowed, .. } = reel.cases[earlier.size]
   next = Afternoon.new(question, time_allowed)
   App {
@@ -51,6 +58,12 @@ pub fn App.go_on(edit self) {
 }
 
 pub fn App.act(edit self, action: Action) {
+  // The player's action is taken just once, and as it was given.
+  claim Afternoon.act.calls.size == 1
+  claim before Afternoon.act(played, town, taken) {
+    played == old @afternoon and town == old @reel.town and taken == action
+  }
+
   // What the patron says of a new clue sends the player toward the answer.
   claim every shop in @reel.town.shops {
     if (old @afternoon).findings.are_right(@reel.town, shop)
@@ -75,6 +88,16 @@ pub fn App.is_film_moving(self) -> Bool { @shown_issue != @afternoon.issue }
 
 // The film slows down as it arrives.
 pub fn App.move_film(edit self) {
+  // It always gets there, and never overshoots.
+  claim @afternoon == old @afternoon
+  claim if old @shown_issue < @afternoon.issue {
+    old @shown_issue < @shown_issue <= @afternoon.issue
+  } else if old @shown_issue > @afternoon.issue {
+    @afternoon.issue <= @shown_issue < old @shown_issue
+  } else {
+    @shown_issue == @afternoon.issue
+  }
+
   distance = @afternoon.issue - @shown_issue
   @shown_issue += distance.sign() * distance.abs().ceil_div(5)
 }

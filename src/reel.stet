@@ -25,7 +25,15 @@ pub spec fn Case.is_solvable(self, town: Town) -> Bool {
   trail.follow(town, @question, @time_allowed * 3 / 4, @trail).outcome == :answered
 }
 
-pub data Reel { number: u32, town: Town, cases: List<Case> }
+// Whether all that the patron says of her shop is so, including that it moved after her date.
+pub spec fn is_told_truly(question: Question, shop: Shop) -> Bool {
+  findings.is_about(question, shop) and shop.move is some(move) and question.last_seen < move.week
+}
+
+pub type Reel { pub readonly number: u32, pub readonly town: Town, pub readonly cases: List<Case> }
+  claim every case in @cases {
+    any shop in @town.shops { is_told_truly(case.question, shop) }
+  }
 
 // Most towns have enough questions with good trails. One that doesn't is passed over.
 pub fn Reel.new(number: u32) -> Reel uses nothing {
@@ -40,7 +48,7 @@ pub fn Reel.new(number: u32) -> Reel uses nothing {
 }
 
 spec fn is_fair(case: Case, town: Town) -> Bool {
-  case.is_solvable(town) and any shop in town.shops { findings.is_about(case.question, shop) }
+  case.is_solvable(town) and any shop in town.shops { is_told_truly(case.question, shop) }
 }
 
 fn choose_cases(edit rng: Rng, town: Town) -> List<Case>? {
@@ -86,7 +94,7 @@ fn suits(shop: Shop, earlier: [Shop]) -> Bool {
 
 fn make_case(edit rng: Rng, town: Town, shop: Shop, time_allowed: Duration) -> Case? {
   claim if result is some(case) {
-    case.is_solvable(town) and findings.is_about(case.question, shop)
+    case.is_solvable(town) and is_told_truly(case.question, shop)
   }
 
   move = try shop.move
