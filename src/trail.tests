@@ -1,5 +1,5 @@
-import ./sample { bakery, bakery_question, millbrook }
-import ./town { Landmark, Shop }
+import ./sample { bakery, bakery_question, bridge, hat_shop, millbrook, river_road }
+import ./town { Landmark, Move, Shop }
 
 test "a trail closes in on the answer, clue by clue" {
   trail = find(millbrook, bakery_question, 4h) else panic("there's no trail")
@@ -22,4 +22,39 @@ test "a lead can be followed to a headline that's already in view" {
 
   // The first issue to be tried is 1044, halfway along the reel.
   expect find(close_town, Question { ..bakery_question, last_seen: 1 }, 24h) is not none
+}
+
+// Expects the two searches to be the same for as long as the towns look the same, and returns the
+// number of actions that took.
+fn actions_in_step(one: Town, other: Town) -> Size {
+  trail = find(one, bakery_question, 24h) else panic("there's no trail")
+  other_trail = find(other, bakery_question, 24h) else panic("there's no other trail")
+  var here = Afternoon.new(bakery_question, 24h), there = Afternoon.new(bakery_question, 24h)
+  for index, action in trail {
+    if here != there or here.notices(one) != there.notices(other) { return index }
+    expect other_trail.get(index) == action
+    here.act(one, action)
+    there.act(other, action)
+  }
+
+  trail.size
+}
+
+test "the search doesn't depend on anything that it hasn't yet seen in print" {
+  town = Town { ..millbrook, seed: u64(each(0..10)), shops: [bakery, hat_shop] }
+  changed = each(
+    Shop { ..bakery, closed: 700 },
+    Shop { ..bakery, closed: 999 },
+    Shop { ..bakery, closed: 1001 },
+    Shop { ..bakery, closed: 1900 },
+    Shop { ..bakery, move: Move { week: 300, to: river_road } },
+    Shop { ..bakery, fate: :orchard },
+  )
+  expect actions_in_step(town, Town { ..town, shops: [changed, hat_shop] }) >= 2
+}
+
+test "nor does it know where a headline is until it has come into view" {
+  town = Town { ..millbrook, seed: u64(each(0..10)) }
+  moved_bridge = Landmark { ..bridge, opened: each(940, 955, 980) }
+  expect actions_in_step(town, Town { ..town, landmarks: [moved_bridge] }) >= 2
 }
