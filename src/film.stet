@@ -51,7 +51,7 @@ fn draw_neighbor(edit frame: Frame, row: Int, town: Town, week: Int) {
   frame.put(left, row, "{calendar.short_date(issue)}   ", styles.film_edge)
   frame.append(
     headline.text,
-    if headline.is_about_landmark { styles.landmark } else { styles.film },
+    if headline.is_about_landmark() { styles.landmark } else { styles.film },
   )
 }
 

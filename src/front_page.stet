@@ -2,7 +2,7 @@
 // front page, but public works do, before and after they open.
 import random { Rng }
 import ./calendar { Issue, Season, Year, weeks_in, whole_years_in, year_of }
-import ./town { Landmark, Town }
+import ./town { Landmark, PublicWork, Town }
 
 pub fn title(town: Town) -> Text {
   kinds = ["Bugle", "Clarion", "Courier", "Gazette", "Sentinel"]
@@ -14,47 +14,112 @@ pub fn volume(issue: Issue) -> Text {
   "Vol. {year - 1889} No. {issue - calendar.first_week_of(year) + 1}"
 }
 
-pub data Headline { text: Text, is_about_landmark: Bool }
+// How far along a public work is, before it opens.
+pub type Stage = proposed | planned | being_built | nearly_ready
 
-pub fn headline(town: Town, issue: Issue) -> Headline uses nothing {
-  // The inside pages use the streams from 0 up.
-  var rng = random.stream(town.seed, -1 - issue)
-  (text, is_about_landmark) = if town.landmark_in(issue) is some(work) {
-    ("{work.title} opens today!", true)
-  } else if world_news(calendar.date_of(issue).text()) is some(story) {
-    (Text(story), false)
-  } else if landmark_news(edit rng, town.landmarks, issue) is some(story) {
-    (story, true)
-  } else {
-    (local_news(edit rng, issue), false)
+// What a headline says of the town's history, with no wording.
+pub type Story =
+  | opening(PublicWork)
+  | birthday(PublicWork, years: Int)
+  | progress(PublicWork, Stage)
+  | world(Text)
+  | local
+
+pub data Headline { story: Story, text: Text }
+
+pub fn Headline.is_about_landmark(self) -> Bool { @story is not :world(_) | :local }
+
+// What a reader takes the story to mean, set against the history.
+pub spec fn is_true(story: Story, town: Town, issue: Issue) -> Bool {
+  match story {
+    :opening(work) => any landmark in town.landmarks {
+      landmark.work == work and landmark.opened == issue
+    }
+    :birthday(work, years) => years >= 1 and any landmark in town.landmarks {
+      landmark.work == work
+        and landmark.opened < issue
+        and issue == landmark.opened + weeks_in(years)
+    }
+    :progress(work, stage) => any landmark in town.landmarks {
+      landmark.work == work and match stage {
+        :nearly_ready => issue < landmark.opened <= issue + 13
+        :being_built => issue + 13 < landmark.opened <= issue + 52
+        :planned => issue + 52 < landmark.opened <= issue + 130
+        :proposed => issue + 130 < landmark.opened < issue + 260
+      }
+    }
+    :world(_) | :local => true
   }
-
-  Headline { text: text.upper_ascii(), is_about_landmark }
 }
 
-fn landmark_news(edit rng: Rng, landmarks: [Landmark], issue: Issue) -> Text? {
+pub fn headline(town: Town, issue: Issue) -> Headline uses nothing {
+  // Every headline about a public work agrees with the history.
+  claim is_true(result.story, town, issue)
+
+  // No other news ever crowds out an opening.
+  claim every landmark in town.landmarks {
+    if landmark.opened == issue { result.story == :opening(landmark.work) }
+  }
+
+  // The inside pages use the streams from 0 up.
+  var rng = random.stream(town.seed, -1 - issue)
+  story: Story = if town.landmark_in(issue) is some(work) {
+    :opening(work)
+  } else if world_news(calendar.date_of(issue).text()) is some(text) {
+    :world(text)
+  } else {
+    landmark_news(edit rng, town.landmarks, issue) else :local
+  }
+
+  Headline { text: words(edit rng, story, issue).upper_ascii(), story }
+}
+
+fn landmark_news(edit rng: Rng, landmarks: [Landmark], issue: Issue) -> Story? {
   for landmark in landmarks {
     years = whole_years_in(issue - landmark.opened)
     if years >= 1 and issue == landmark.opened + weeks_in(years) {
-      return "{landmark.work.title} is {years.with_noun("year", "years")} old"
+      return :birthday(landmark.work, years)
     }
   }
 
   if not rng.chance(0.25) { return none }
   coming = try rng.choice(landmarks.filter(landmark => issue < landmark.opened < issue + 260))
-  try rng.choice(progress(coming.work.title, coming.opened - issue))
+  :progress(coming.work, stage_at(coming.opened - issue))
 }
 
-fn progress(work: Str, weeks_to_go: Int) -> List<Text> {
-  match weeks_to_go {
-    1..=13 => ["{work} nearly ready", "{work} to open within weeks", "Mayor drafts {work} speech"]
-    14..=52 => [
+table stage_at(weeks_to_go: Int) -> Stage {
+  1..=13   => :nearly_ready
+  14..=52  => :being_built
+  53..=130 => :planned
+  else     => :proposed
+}
+
+// This isn't given the town, so it can print only the story's own facts.
+fn words(edit rng: Rng, story: Story, issue: Issue) -> Text {
+  match story {
+    :opening(work) => "{work.title} opens today!"
+    :birthday(work, years) => "{work.title} is {years.with_noun("year", "years")} old"
+    :progress(work, stage) =>
+      rng.choice(progress(work.title, stage)) else panic("every stage has words")
+    :world(text) => text
+    :local => local_news(edit rng, issue)
+  }
+}
+
+fn progress(work: Str, stage: Stage) -> List<Text> {
+  match stage {
+    :nearly_ready => [
+      "{work} nearly ready",
+      "{work} to open within weeks",
+      "Mayor drafts {work} speech",
+    ]
+    :being_built => [
       "Work goes on at {work} site",
       "{work} promised within a year",
       "Half-built {work} over budget",
     ]
-    53..=130 => ["Plans drawn for {work}", "Site sought for {work}", "{work} fund grows slowly"]
-    else => [
+    :planned => ["Plans drawn for {work}", "Site sought for {work}", "{work} fund grows slowly"]
+    :proposed => [
       "Citizens petition for {work}",
       "No {work} yet, says mayor",
       "Proposed {work} called folly",
