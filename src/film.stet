@@ -12,7 +12,7 @@ const edge_width = 4
 const tallest_front_page = 15
 
 // The issue's front page is lit in the middle, with a line for each of its neighbors.
-pub fn draw_strip(edit frame: Frame, town: Town, issue: Issue) {
+pub fn draw_strip(edit frame: Frame, town: Town, issue: Issue) uses nothing {
   page_rows = (frame.rows - 2 * headlines_in_view).clamp(3, tallest_front_page)
   top = max(frame.rows - page_rows, 0) / 2
 

@@ -4,12 +4,12 @@ import random { Rng }
 import ./calendar { Issue, Season, Year, weeks_in, whole_years_in, year_of }
 import ./town { Landmark, PublicWork, Town }
 
-pub fn title(town: Town) -> Text {
+pub fn title(town: Town) -> Text uses nothing {
   kinds = ["Bugle", "Clarion", "Courier", "Gazette", "Sentinel"]
   "The {town.name} {kinds[town.seed % 5]}"
 }
 
-pub fn volume(issue: Issue) -> Text {
+pub fn volume(issue: Issue) -> Text uses nothing {
   year = year_of(issue)
   "Vol. {year - 1889} No. {issue - calendar.first_week_of(year) + 1}"
 }

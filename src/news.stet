@@ -24,9 +24,11 @@ pub type News =
 
 // Whether no shop has had the address from the end of this stay until this issue.
 fn has_stood_empty(town: Town, stay: Stay, issue: Issue) -> Bool {
-  // An address is never offered while a shop trades there.
+  // An address is never offered while a shop trades there, nor called empty since before one did.
   claim if result {
-    every shop in town.shops { shop.stay_in(issue)?.address != stay.address }
+    stay.until <= issue and every shop in town.shops {
+      every week in stay.until..=issue { shop.stay_in(week)?.address != stay.address }
+    }
   }
 
   vacancy = Stay { address: stay.address, from: stay.until, until: issue + 1 }

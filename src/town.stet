@@ -152,3 +152,12 @@ pub fn Town.shop_of(self, firm: Firm) -> Shop? { @shops.first_where(shop => shop
 pub fn Town.landmark_in(self, issue: Issue) -> PublicWork? {
   @landmarks.first_where(landmark => landmark.opened == issue)?.work
 }
+
+// What a Town's rule means for a reader, said without the helpers that check it.
+pub proof fn shops_are_told_apart(town: Town, one: Shop, other: Shop, week: Week) {
+  require town.shops.has(one), town.shops.has(other), one != other
+  claim one.firm.surname != other.firm.surname
+  claim if one.stay_in(week) is some(here) and other.stay_in(week) is some(there) {
+    here.address != there.address and one.firm.trade != other.firm.trade
+  }
+}

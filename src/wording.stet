@@ -27,7 +27,7 @@ table slogans(trade: Trade) -> [Str; 2] {
   :watchmaker   => ["Lose your last excuse.", "Cuckoos cured."]
 }
 
-pub fn paragraph(notice: Notice, issue: Issue) -> Paragraph {
+pub fn paragraph(notice: Notice, issue: Issue) -> Paragraph uses nothing {
   (heading, body) = match notice {
     :about(firm, item) => shop_news(firm, item, issue)
     :filler(:advertisements, number) => filler.classified(number)

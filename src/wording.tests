@@ -1,3 +1,5 @@
+import random
+import ./history
 import ./names
 import ./sample { bakery, hat_shop, mill_street, millbrook, river_road }
 import ./town { Fate }
@@ -18,12 +20,33 @@ test "the words carry every fact of a notice" {
   expect body(:thanks(1)).ends_with("Novak's Bakery closed, 1 week ago.")
 }
 
-test "a memory says which side of the landmark the closing was" {
-  expect body(:memory(:iron_bridge, -2)).contains("closed 2 years before the iron bridge opened")
-  expect body(:memory(:iron_bridge, -1)).contains("closed the year before the iron bridge")
-  expect body(:memory(:iron_bridge, 0)).contains("closed the same year that the iron bridge")
-  expect body(:memory(:iron_bridge, 1)).contains("closed the year after the iron bridge")
-  expect body(:memory(:iron_bridge, 2)).contains("closed 2 years after the iron bridge")
+test "a memory says which side of the landmark the closing was, in each of its wordings" {
+  (years_after, when): (Years, Str) = each(
+    (-2, "2 years before"),
+    (-1, "the year before"),
+    (0, "the same year that"),
+    (1, "the year after"),
+    (2, "2 years after"),
+  )
+  text = paragraph(:about(bakery.firm, :memory(:iron_bridge, years_after)), each(0..7)).body
+  expect text.contains("Novak's Bakery")
+  expect text.replace("closed,", "closed").contains("closed {when} the iron bridge opened")
+}
+
+test "a notice prints its shop's name, and no other shop's" {
+  var rng = random.new(each(0..2))
+  town = history.invent(edit rng)
+  for issue in 0..=calendar.last_issue {
+    for page in paper.Page.all {
+      for notice in paper.read(town, issue, page) {
+        :about(firm, _) = notice else continue
+        Paragraph { heading, body: text } = paragraph(notice, issue)
+        printed = "{heading} {text}"
+        named = town.shops.filter(shop => printed.contains(shop.firm.name()))
+        expect named.map(shop => shop.firm) == [firm]
+      }
+    }
+  }
 }
 
 test "every story names its shop" {
@@ -35,7 +58,8 @@ test "filler names no shopkeeper and no public work" {
   for number in 0..200 {
     for issue in [0, 13, 26, 39] {
       for page in paper.Page.all {
-        text = paragraph(:filler(page, number), issue).body
+        item = paragraph(:filler(page, number), issue)
+        text = "{item.heading} {item.body}"
         expect not names.surnames.any(surname => text.contains(surname))
         expect not PublicWork.all.any(work => text.contains(work.title))
       }
