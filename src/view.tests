@@ -142,6 +142,29 @@ test "along a trail, the screen has the right issue, the right page and all of t
   expect heard >= 4
 }
 
+test "the gauge and the notebook close in on the answer, and never leave it out" {
+  var player = Player.new(u32(each(1, 2, 106)))
+  shop = player.state.reel.town.shop_of(player.state.case().question.firm)
+    else panic("there's no such shop")
+  closed = shop.closed
+  for action in copy player.state.case().trail {
+    screen = player.press(keys_for(action))
+    if player.state.screen != :reader { break }
+
+    known = copy player.state.afternoon.findings
+    line = screen.lines().first_where(line => line.contains("█")) else panic("there's no gauge")
+    gauge = line.char_list()
+    expect gauge.size == 80 and gauge[80 * closed / 2087] is '━' | '█'
+    expect gauge.count(mark => mark == '━') <= 80 * known.issues_left() / 2087 + 2
+
+    span = "Closed {calendar.long_date(known.earliest)} to {calendar.long_date(known.latest)}"
+    expect prose(player.press("n")).contains(span)
+    _ = player.press(" ")
+  }
+
+  expect player.look().contains("to spare") and player.look().contains(calendar.long_date(closed))
+}
+
 test "at closing time the answer is given, and the next patron gets a new afternoon" {
   var player = Player.new(1)
   expect player.press("at".repeat(24)).contains("5:00 pm")
