@@ -9,6 +9,7 @@ test "every question on a reel can be answered in its time" (number: u32) {
     expect shop.stay_in(case.question.last_seen)?.address == case.question.address
     expect shop.move is not none
 
+    expect trail.find(reel.town, case.question, case.time_allowed) == case.trail
     played = trail.follow(reel.town, case.question, case.time_allowed, case.trail)
     expect played.outcome == :answered and played.issue == shop.closed
     expect played.time_left >= case.time_allowed / 4
