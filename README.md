@@ -23,25 +23,54 @@ the newcomer has only just come. If it "closed the year after the iron bridge op
 will tell you when that was. Show her the answer to win.
 
 ## What's proved
+**The paper**
 - The facts in every notice about a shop agree with the town's history.
 - No shop advertises before it opens or after it closes.
-- Every closing during the reel is reported in that week's town notes, and in no other week.
+- Every closing during the reel is reported in that week's town notes, and nowhere else.
+- The facts in every headline about a public work agree with the history, and each opening is that
+  week's headline.
+
+These stop at the facts. Putting them into words is only tested, and so is the arithmetic that turns
+weeks into dates, years and anniversaries.
+
+**The clues**
+- The patron's shop was at the address that she gives on the date that she gives, moved later, and
+  closed during the reel.
 - Whatever you do, the issues that the clues leave open include the one with the answer.
+- She learns only from a paragraph that you show her or a headline within six issues of yours.
+- What she says of a new clue always ends in advice that's right. After "Look later" the answer is
+  in a later issue, after "Look earlier" it's in an earlier one, and after "Look here or earlier"
+  it isn't in a later one. A week or a year that she tells you to search is that of the closing.
+  This is proved of her words themselves, but the reasons that she gives first are only tested.
+- The simulated reader who finds the trails is shown no paragraph but those of the open page, and
+  each action of a trail is its choice. It isn't given the town. It takes a paragraph's facts, and
+  not its words.
+
+**The afternoon**
 - You win by showing the report of the right shop's closing, and in no other way.
 - Each action costs just the time above, apart from showing the answer, which is free. One that
-  doesn't fit ends the afternoon, and the clock never passes five.
+  doesn't fit ends the afternoon and leaves the film alone, and the clock never passes five.
+- Winding moves the film by just the weeks asked for, or to the end of the reel, and closes the
+  page. Zooming in opens the page asked for. Nothing else moves the film, and showing a paragraph
+  leaves its page open.
+- No action changes the reel, and the open page has just what's printed for that issue and page.
 
-These are about facts and rules. Putting them into words, the patron's advice, the keys and the
-screen are only tested.
+These stop at the game's state. Which key takes which action, and what's drawn, are only tested.
 
 ## What's checked each time a reel is made
 - No two shops share a name, or have one address or one trade at the same time.
-- Each question's trail is played through, and has to win with a quarter of the time to spare. The
-  trail comes from a simulated reader who goes only by what's printed. If you lose, you're shown it.
+- Each question's trail is played through, and has to win with a quarter of the time to spare. If
+  you lose, you're shown it.
 
 ## What's only tested
 - An issue reads the same on a second visit. The code that makes a page or a headline is given only
   the town and the date, and the compiler keeps it from using anything else.
-- The headlines agree with the history, and the filler names no shop or public work.
+- On five reels, each patron is shown every paragraph, at each of several stages of her search. Her
+  advice and her reasons are set against the history, and "a little earlier" is within two years.
+- In nine towns, which between them have every public work, the words of every headline about one
+  are set against the history. No headline names a shop, and the filler names no shop or public work.
+- In two towns that differ only in what hasn't been seen yet, the reader makes the same search.
+- A closing is reported only once on its page.
 - Open shops do advertise, and the search for a town with three fair questions comes to an end.
-- The trails can be typed at the keyboard.
+- The trails can be typed at the keyboard. Along the way the screen has the right issue and page,
+  the whole of the patron's advice, and a gauge and a notebook that include the answer.
