@@ -68,7 +68,7 @@ These stop at the game's state. Which key takes which action, and what's drawn, 
 - On five reels, each patron is shown every paragraph, at each of several stages of her search. Her
   advice and her reasons are set against the history, and "a little earlier" is within two years.
 - In nine towns, which between them have every public work, the words of every headline about one
-  are set against the history. No headline names a shop, and the filler names no shop or public work.
+  are set against the history. No headline names a shop, and no filler a shop or public work.
 - In two towns that differ only in what hasn't been seen yet, the reader makes the same search.
 - A closing is reported only once on its page.
 - Open shops do advertise, and the search for a town with three fair questions comes to an end.
