@@ -49,3 +49,13 @@ test "a later bakery points back, and an earlier one proves nothing" {
   expect start.with_notice(:about(rival, :opening(river_road)), 1030).span() == (201, 1030)
   expect start.with_notice(:about(rival, :opening(river_road)), 10) == start
 }
+
+test "a sign that the closing is near still helps once the direction is known" {
+  advertised = moved.with_notice(:about(bakery.firm, :advertisement(river_road, 1929, none)), 995)
+  expect advertised.with_notice(:about(bakery.firm, :portent(:lighthouse)), 995).span()
+    == (996, 1005)
+
+  remembered = moved.with_notice(:about(bakery.firm, :memory(:iron_bridge, 1)), 1050)
+  expect remembered.with_notice(:about(bakery.firm, :to_let(river_road, none)), 1050).span()
+    == (946, 1049)
+}
