@@ -39,7 +39,7 @@ pub spec fn points_the_right_way(words: Str, issue: Issue, closed: Week) -> Bool
   (words.ends_with("Look later.") and issue < closed)
     or (words.ends_with("Look a little later.") and issue < closed <= issue + 13)
     or (words.ends_with("Look earlier.") and closed < issue)
-    or (words.ends_with("Look a little earlier.") and closed < issue)
+    or (words.ends_with("Look a little earlier.") and issue - 104 <= closed < issue)
     or (words.ends_with("Look here or earlier.") and closed <= issue)
     or (words.ends_with("Find that headline.") and closed < issue)
     or (words.ends_with("The answer itself.") and closed == issue)
@@ -56,7 +56,8 @@ pub spec fn fits(clue: Clue, closed: Week) -> Bool {
       :portent(_) => clue.issue < closed <= clue.issue + 13
       :farewell(_) => closed == clue.issue
       :thanks(_) => closed == known.earliest
-      :to_let(_, none) | :memory(_, _) => closed < clue.issue
+      :to_let(_, none) => clue.issue - 104 <= closed < clue.issue
+      :memory(_, _) => closed < clue.issue
       else => clue.issue < closed
     }
     :notice(:about(_, _)) => closed <= known.latest <= clue.issue
@@ -132,4 +133,16 @@ pub fn dismissal(notice: Notice, issue: Issue, known: Findings) -> Text {
 pub proof fn every_clue_fits(clue: Clue, known: Findings, town: Town, shop: Shop) {
   require town.shops.has(shop), known.are_right(town, shop), clue.follows_from(known, town)
   claim fits(clue, shop.closed)
+}
+
+// News of her own shop leaves no week open that her advice about it would rule out. So if she says
+// that it gets us no closer, she has no advice to add.
+pub proof fn no_advice_is_lost(known: Findings, item: News, issue: Issue, week: Week) {
+  claim {
+    notice: Notice = :about(known.question.firm, item)
+    learned = known.with_notice(notice, issue)
+    if learned.earliest <= week <= learned.latest {
+      fits(Clue { issue, evidence: :notice(notice), findings: learned }, week)
+    }
+  }
 }
