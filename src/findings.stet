@@ -67,10 +67,10 @@ fn Findings.with_own_news(self, item: News, issue: Issue) -> Findings {
       last_address = if address == @question.address { @last_address } else { some(address) }
       Findings { ..@not_before(issue + 1), last_address }
     }
-    :portent(_) => @not_before(issue + 1)
+    :portent(_) => @not_before(issue + 1).not_after(issue + news.portent_run)
     :farewell(_) => @not_before(issue).not_after(issue)
     :thanks(weeks) => @not_before(issue - weeks).not_after(issue - weeks)
-    :to_let(_, none) => @not_after(issue - 1)
+    :to_let(_, none) => @not_before(issue - news.to_let_run).not_after(issue - 1)
     :memory(work, years_after) => {
       lead: Lead = if @lead is :unknown { :open(work, years_after) } else { @lead }
       Findings { ..@not_after(issue - 1), lead }

@@ -11,7 +11,7 @@ test "the shop's own notices point forward or back" {
   expect advertised.span() == (301, 2086) and advertised.last_address is none
   expect moved.span() == (503, 2086) and moved.last_address == river_road
   expect start.with_notice(:about(bakery.firm, :to_let(river_road, none)), 1020).span()
-    == (201, 1019)
+    == (916, 1019)
   expect start.with_notice(:about(bakery.firm, :thanks(4)), 1004).span() == (1000, 1000)
 }
 

@@ -5,8 +5,9 @@ import ./town { Address, Fate, PublicWork, Shop, Stay, Town }
 // How many weeks each kind of news stays worth printing.
 const arrival_run = 6
 const anniversary_run = 8
-const portent_run = 10
+pub const portent_run = 10
 const thanks_run = 13
+pub const to_let_run = 104
 
 pub type Years = Int where -100 <= it <= 100
 pub type Weeks = Int where 1 <= it <= thanks_run
@@ -38,6 +39,10 @@ fn has_stood_empty(town: Town, stay: Stay, issue: Issue) -> Bool {
     )
 }
 
+fn is_offered(town: Town, stay: Stay, issue: Issue) -> Bool {
+  issue <= stay.until + to_let_run and has_stood_empty(town, stay, issue)
+}
+
 // What a reader takes the news to mean, set against the history.
 pub spec fn is_true(news: News, town: Town, shop: Shop, issue: Issue) -> Bool {
   match news {
@@ -45,10 +50,11 @@ pub spec fn is_true(news: News, town: Town, shop: Shop, issue: Issue) -> Bool {
       and stay.address == address
       and year_of(stay.from) == since
       and (formerly is none or (formerly == shop.first_address and address != shop.first_address))
-    :to_let(address, none) => shop.closed < issue
+    :to_let(address, none) => shop.closed < issue <= shop.closed + to_let_run
       and address == shop.last_stay().address
       and has_stood_empty(town, shop.last_stay(), issue)
     :to_let(address, some(moved_to)) => address == shop.first_address
+      and issue <= shop.first_stay().until + to_let_run
       and has_stood_empty(town, shop.first_stay(), issue)
       and shop.stay_in(issue)?.address == moved_to
     :opening(address) => shop.stay_in(issue)?.address == address
@@ -98,7 +104,7 @@ fn while_open(town: Town, shop: Shop, issue: Issue) -> List<News> {
     )
   }
 
-  if has_stood_empty(town, shop.first_stay(), issue) {
+  if is_offered(town, shop.first_stay(), issue) {
     news.push(:to_let(shop.first_address, stay.address))
   }
 
@@ -116,7 +122,7 @@ fn after_closing(town: Town, shop: Shop, issue: Issue) -> List<News> {
   claim every item in result { is_true(item, town, shop, issue) }
 
   var news = List<News>()
-  if has_stood_empty(town, shop.last_stay(), issue) {
+  if is_offered(town, shop.last_stay(), issue) {
     news.push(:to_let(shop.last_stay().address, none))
   }
 
