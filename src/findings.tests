@@ -59,3 +59,26 @@ test "a sign that the closing is near still helps once the direction is known" {
   expect remembered.with_notice(:about(bakery.firm, :to_let(river_road, none)), 1050).span()
     == (946, 1049)
 }
+
+test "a later bakery points back even as it closes, and an earlier one doesn't" {
+  rival = Firm { ..laundry.firm, trade: :baker }
+  (item, latest): (News, Int) = each(
+    (:portent(:fire), 1800),
+    (:farewell(:fire), 1799),
+    (:thanks(4), 1795),
+    (:to_let(mill_street, none), 1799),
+  )
+  expect start.with_notice(:about(rival, item), 1800).span() == (201, latest)
+  expect start.with_notice(:about(rival, item), 90) == start
+}
+
+test "a stranger who has left the last address points back, unless that may have been before ours came" {
+  (item, latest): (News, Int) = each(
+    (:removal(river_road, mill_street), 1499),
+    (:to_let(river_road, mill_street), 1499),
+    (:to_let(river_road, none), 1499),
+    (:advertisement(mill_street, 1945, river_road), 1355),  // the last week but one of 1945
+    (:advertisement(mill_street, 1929, river_road), 2086),
+  )
+  expect moved.with_notice(:about(laundry.firm, item), 1500).span() == (503, latest)
+}
