@@ -1,3 +1,5 @@
+import ./reel { Reel }
+import ./wording
 import ./sample { bakery, bakery_question, bridge, hat_shop, laundry, mill_street, river_road }
 
 const start = Findings.new(bakery_question)
@@ -81,4 +83,43 @@ test "a stranger who has left the last address points back, unless that may have
     (:advertisement(mill_street, 1929, river_road), 2086),
   )
   expect moved.with_notice(:about(laundry.firm, item), 1500).span() == (503, latest)
+}
+
+// Whether the words tell of a shop that came after ours, to its trade or to its last address.
+fn tells_of_a_newcomer(words: Str, other: Shop, ours: Shop) -> Bool {
+  address = ours.last_stay().address
+  (other.firm.trade == ours.firm.trade and other.opened >= ours.closed)
+    or (" {words}".contains(" {address}")
+      and [other.first_stay(), other.last_stay()].any(
+        stay => stay.address == address and stay.from >= ours.closed
+      ))
+}
+
+test "every paragraph about a newcomer points back" {
+  reel = Reel.new(u32(each(0..3)))
+  town = reel.town
+  var tried = 0
+  for case in reel.cases {
+    ours = town.shop_of(case.question.firm) else panic("there's no such shop")
+    move = ours.move else panic("a shop that's asked about has moved")
+    known = Findings.new(case.question)
+      .with_notice(:about(ours.firm, :removal(ours.first_address, move.to)), move.week)
+
+    for issue in Issue(ours.closed)..=last_issue {
+      for other in town.shops {
+        for item in news.about(town, other, issue) {
+          // A memory has no date of its own, so it doesn't tell a later shop from an earlier one.
+          if item is :memory(_, _) { continue }
+
+          notice: Notice = :about(other.firm, item)
+          if tells_of_a_newcomer(wording.paragraph(notice, issue).body, other, ours) {
+            expect known.with_notice(notice, issue).latest <= issue
+            tried += 1
+          }
+        }
+      }
+    }
+  }
+
+  expect tried > 1000
 }
