@@ -23,6 +23,8 @@
 - An open shop misses about two issues in five, so a silent page proves nothing.
 - Another shop can take over a trade in the very week of the closing. If a notice leaves that open,
   the patron says "Look here or earlier".
+- A newcomer points back even when it moves on or closes. A memory of it doesn't, since that might
+  be of an earlier shop.
 - "A little later" is within ten weeks, and "a little earlier" within two years. The gauge and the
   notebook take her at her word.
 - An issue has one headline. A public work's opening comes first, then world news, and then the

@@ -29,6 +29,8 @@ pub fn first_week_of(year: Int) -> Int {
   (days_in_four_years * (year - first_year) - 4).ceil_div(4 * 7)
 }
 
+pub fn last_week_of(year: Int) -> Int { first_week_of(year + 1) - 1 }
+
 pub fn whole_years_in(weeks: Int) -> Int { (4 * 7 * weeks).floor_div(days_in_four_years) }
 
 // Returns the fewest weeks that make up that many whole years.

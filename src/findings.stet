@@ -1,6 +1,6 @@
 // What the clues so far say about when a shop closed. The code here sees only what's printed. The
 // town appears in its claims alone, which say that no clue ever rules out the true week.
-import ./calendar { Issue, first_week_of, last_issue, weeks_in, year_of }
+import ./calendar { Issue, first_week_of, last_issue, last_week_of, weeks_in, year_of }
 import ./news { News, Years }
 import ./paper { Notice }
 import ./town { Address, Firm, Landmark, PublicWork, Shop, Town }
@@ -81,18 +81,56 @@ fn Findings.with_own_news(self, item: News, issue: Issue) -> Findings {
 // A shop that has taken over our shop's trade or its last address, after ours was seen, can only
 // have come once ours had closed.
 fn Findings.with_other_news(self, other: Firm, item: News, issue: Issue) -> Findings {
-  (address, arrived_by) = tenancy(item, issue) else return self
-  has_taken_over = other.trade == @question.firm.trade or @last_address == address
-  if has_taken_over and issue >= @earliest { @not_after(arrived_by) } else { self }
+  var known = self
+  if tenancy(item, issue) is some((address, arrived_by))
+      and @is_in_our_place(other, address)
+      and issue >= @earliest {
+    known = known.not_after(arrived_by)
+  }
+
+  if departure(item, issue) is some(left)
+      and @is_in_our_place(other, left.address)
+      and left.earliest >= @earliest {
+    known = known.not_after(min(left.latest - 1, issue))
+  }
+
+  known
+}
+
+fn Findings.is_in_our_place(self, other: Firm, address: Address?) -> Bool {
+  other.trade == @question.firm.trade or (address is not none and address == @last_address)
 }
 
 // Returns where the news places its shop, and the latest week in which that shop can have arrived.
 pub fn tenancy(item: News, issue: Issue) -> (Address, Int)? {
   match item {
-    :advertisement(address, since, _) => (address, min(issue, first_week_of(since + 1) - 1))
+    :advertisement(address, since, _) => (address, min(issue, last_week_of(since)))
     :anniversary(address, years) => (address, issue - weeks_in(years))
     :opening(address) | :removal(_, address) | :to_let(_, some(address)) => (address, issue)
     :to_let(_, none) | :portent(_) | :farewell(_) | :thanks(_) | :memory(_, _) => none
+  }
+}
+
+// A shop moved out or closed, in a week from `earliest` to `latest`. The news may not say where.
+data Departure { address: Address?, earliest: Int, latest: Int }
+
+fn departure(item: News, issue: Issue) -> Departure? {
+  match item {
+    :advertisement(_, since, some(address)) => Departure {
+      address,
+      earliest: first_week_of(since),
+      latest: min(issue, last_week_of(since)),
+    }
+    :removal(address, _) => Departure { address, earliest: issue - news.arrival_run, latest: issue }
+    :to_let(address, _) => Departure { address, earliest: issue - news.to_let_run, latest: issue }
+    :portent(_) => Departure {
+      address: none,
+      earliest: issue + 1,
+      latest: issue + news.portent_run,
+    }
+    :farewell(_) => Departure { address: none, earliest: issue, latest: issue }
+    :thanks(weeks) => Departure { address: none, earliest: issue - weeks, latest: issue - weeks }
+    :advertisement(_, _, none) | :opening(_) | :anniversary(_, _) | :memory(_, _) => none
   }
 }
 
@@ -102,10 +140,7 @@ pub fn Findings.with_headline(self, landmark: Landmark) -> Findings {
   if work != landmark.work { return self }
 
   year = year_of(landmark.opened) + years_after
-  Findings {
-    ..@not_before(first_week_of(year)).not_after(first_week_of(year + 1) - 1),
-    lead: :followed,
-  }
+  Findings { ..@not_before(first_week_of(year)).not_after(last_week_of(year)), lead: :followed }
 }
 
 fn Findings.not_before(self, week: Int) -> Findings {

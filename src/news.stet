@@ -3,7 +3,7 @@ import ./calendar { Issue, Year, weeks_in, whole_years_in, year_of }
 import ./town { Address, Fate, PublicWork, Shop, Stay, Town }
 
 // How many weeks each kind of news stays worth printing.
-const arrival_run = 6
+pub const arrival_run = 6
 const anniversary_run = 8
 pub const portent_run = 10
 const thanks_run = 13

@@ -76,7 +76,7 @@ pub fn deduction(clue: Clue) -> Text {
     :headline(landmark) => "The {landmark.work.title} opened in {year_of(landmark.opened)}, so the year to search is {year_of(known.earliest)}."
     :notice(:about(firm, item)) if firm == known.question.firm => from_own_news(item, known)
     :notice(:about(firm, _)) => {
-      taken = if firm.trade == known.question.firm.trade {
+      what = if firm.trade == known.question.firm.trade {
         "its customers"
       } else {
         "its last address"
@@ -84,7 +84,7 @@ pub fn deduction(clue: Clue) -> Text {
 
       // A newcomer can arrive in the very week of the closing.
       advice = if known.latest < clue.issue { "Look earlier." } else { "Look here or earlier." }
-      "{firm.name()} had {taken} by {month_and_year(known.latest)}. {advice}"
+      "{firm.name()} had taken {what} by {month_and_year(known.latest)}. {advice}"
     }
     :notice(:filler(_, _)) => panic("filler is never a clue")
   }

@@ -21,7 +21,7 @@ test "the patron says which way to wind" {
   expect deduce(bakery.firm, :thanks(4), 1004).contains("March 3, 1939")
   expect deduce(bakery.firm, :to_let(river_road, none), 1020).ends_with("earlier.")
   expect deduce(laundry.firm, :anniversary(river_road, 10), 1553)
-    == "Lund's Laundry had its last address by October 1939. Look earlier."
+    == "Lund's Laundry had taken its last address by October 1939. Look earlier."
 }
 
 test "a headline gives the year" {
@@ -36,9 +36,9 @@ expect dismissal(:about(hat_shop.firm, :opening(mill_street)), 520, moved).conta
 test "a rival that may have come this very week doesn't rule this issue out" {
   rival = Firm { ..laundry.firm, trade: :baker }
   expect deduce(rival, :opening(mill_street), 1030)
-    == "Lund's Bakery had its customers by September 1939. Look here or earlier."
+    == "Lund's Bakery had taken its customers by September 1939. Look here or earlier."
   expect deduce(rival, :anniversary(mill_street, 1), 1083)
-    == "Lund's Bakery had its customers by September 1939. Look earlier."
+    == "Lund's Bakery had taken its customers by September 1939. Look earlier."
 }
 
 // Whether a player who is at this issue, and does as the words say, comes toward the answer. This
@@ -76,14 +76,15 @@ fn has_true_reasons(words: Str, issue: Issue, town: Town, shop: Shop) -> Bool {
       and town.shops.all(other => other.stay_in(issue)?.address != last_address)
   }
 
-  (name, some(rest)) = words.cut_text(" had its ") else return true
+  (name, some(rest)) = words.cut_text(" had taken its ") else return true
   other = town.shops.first_where(other => other.firm.name() == name) else return false
   any week in shop.closed..=issue {
     (other.firm.trade == shop.firm.trade
         and other.opened <= week
         and rest.starts_with("customers by {month_and_year(week)}."))
-      or (other.stay_in(week)?.address == last_address
-        and rest.starts_with("last address by {month_and_year(week)}."))
+      or ([other.first_stay(), other.last_stay()].any(
+        stay => stay.address == last_address and shop.closed <= stay.from <= week
+      ) and rest.starts_with("last address by {month_and_year(week)}."))
   }
 }
 
