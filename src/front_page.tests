@@ -97,3 +97,8 @@ test "an opening is reported at either end of the reel, and whatever else is new
 
   expect check_headlines(crowded).size == 5
 }
+
+test "a birthday that's printed after New Year says which year it fell in" {
+  town = Town { ..millbrook, landmarks: [Landmark { ..bridge, opened: 991 }] }  // December 30, 1938
+  expect headline(town, 991 + 53).text == "IRON BRIDGE WAS 1 YEAR OLD IN 1939"  // January 5, 1940
+}
