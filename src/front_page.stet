@@ -39,6 +39,7 @@ pub spec fn is_true(story: Story, town: Town, issue: Issue) -> Bool {
       landmark.work == work
         and landmark.opened < issue
         and issue == landmark.opened + weeks_in(years)
+        and year_of(issue) - years == year_of(landmark.opened)
     }
     :progress(work, stage) => any landmark in town.landmarks {
       landmark.work == work and match stage {

@@ -39,7 +39,16 @@ fn reads_true(pattern: Str, issue: Issue, opened: Issue) -> Bool {
 
   months = calendar.date_of(opened).months_until(calendar.date_of(issue))
   age = if months == 12 { "1 YEAR" } else { "{months / 12} YEARS" }
-  months % 12 == 0 and pattern == "# IS {age} OLD"
+
+  // Counting back from the year in the headline, or else the masthead, gives that of the opening.
+  year = calendar.date_of(opened).year + months / 12
+  months % 12 == 0
+    and pattern
+      == if year == calendar.date_of(issue).year {
+        "# IS {age} OLD"
+      } else {
+        "# WAS {age} OLD IN {year}"
+      }
 }
 
 // Sets each of the town's headlines against its history, and returns the works that they name.
