@@ -19,7 +19,8 @@
 ## Other rules
 - The reel has every Friday from 1920 to 1959, and each afternoon starts at the patron's own date.
 - A shop that's asked about has moved exactly once, and its patron knows only the first address.
-- "The year after" and "2 years before" count calendar years.
+- "The year after" and "2 years before" count calendar years. So does the age of a public work, and
+  a December birthday that's printed in January gives its year.
 - An open shop misses about two issues in five, so a silent page proves nothing.
 - Another shop can take over a trade in the very week of the closing. If a notice leaves that open,
   the patron says "Look here or earlier".

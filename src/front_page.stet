@@ -20,7 +20,7 @@ pub type Stage = proposed | planned | being_built | nearly_ready
 // What a headline says of the town's history, with no wording.
 pub type Story =
   | opening(PublicWork)
-  | birthday(PublicWork, years: Int)
+  | birthday(PublicWork, years: Int, fell_in: Year?)  // With no year, it's that of the issue.
   | progress(PublicWork, Stage)
   | world(Text)
   | local
@@ -35,11 +35,11 @@ pub spec fn is_true(story: Story, town: Town, issue: Issue) -> Bool {
     :opening(work) => any landmark in town.landmarks {
       landmark.work == work and landmark.opened == issue
     }
-    :birthday(work, years) => years >= 1 and any landmark in town.landmarks {
+    :birthday(work, years, fell_in) => years >= 1 and any landmark in town.landmarks {
       landmark.work == work
         and landmark.opened < issue
         and issue == landmark.opened + weeks_in(years)
-        and year_of(issue) - years == year_of(landmark.opened)
+        and (fell_in else year_of(issue)) - years == year_of(landmark.opened)
     }
     :progress(work, stage) => any landmark in town.landmarks {
       landmark.work == work and match stage {
@@ -79,7 +79,9 @@ fn landmark_news(edit rng: Rng, landmarks: [Landmark], issue: Issue) -> Story? {
   for landmark in landmarks {
     years = whole_years_in(issue - landmark.opened)
     if years >= 1 and issue == landmark.opened + weeks_in(years) {
-      return :birthday(landmark.work, years)
+      // One at the end of December may not be in the paper until January.
+      year = year_of(landmark.opened) + years
+      return :birthday(landmark.work, years, if year == year_of(issue) { none } else { year })
     }
   }
 
@@ -99,7 +101,9 @@ table stage_at(weeks_to_go: Int) -> Stage {
 fn words(edit rng: Rng, story: Story, issue: Issue) -> Text {
   match story {
     :opening(work) => "{work.title} opens today!"
-    :birthday(work, years) => "{work.title} is {years.with_noun("year", "years")} old"
+    :birthday(work, years, none) => "{work.title} is {years.with_noun("year", "years")} old"
+    :birthday(work, years, some(year)) =>
+      "{work.title} was {years.with_noun("year", "years")} old in {year}"
     :progress(work, stage) =>
       rng.choice(progress(work.title, stage)) else panic("every stage has words")
     :world(text) => text
