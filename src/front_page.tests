@@ -111,3 +111,17 @@ test "a birthday that's printed after New Year says which year it fell in" {
   town = Town { ..millbrook, landmarks: [Landmark { ..bridge, opened: 991 }] }  // December 30, 1938
   expect headline(town, 991 + 53).text == "IRON BRIDGE WAS 1 YEAR OLD IN 1939"  // January 5, 1940
 }
+
+test "a new work's birthday isn't hidden by an old one's" {
+  // These opened 28 years apart to the day, so they share every birthday.
+  town = Town {
+    ..millbrook,
+    landmarks: [
+      Landmark { work: :bandstand, opened: 60 },
+      Landmark { work: :bypass, opened: 1521 },
+    ],
+  }
+
+  expect headline(town, 60 + 53).text == "BANDSTAND IS 1 YEAR OLD"
+  expect headline(town, 1521 + 53).text == "BYPASS IS 1 YEAR OLD"
+}
