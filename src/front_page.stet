@@ -62,6 +62,17 @@ pub fn headline(town: Town, issue: Issue) -> Headline uses nothing {
     if landmark.opened == issue { result.story == :opening(landmark.work) }
   }
 
+  // A birthday gives way only to bigger news, or to that of a work that's no older. So a first
+  // birthday never gives way to a later one.
+  claim every landmark in town.landmarks {
+    every age in 1..40 {
+      if issue == landmark.opened + weeks_in(age) {
+        result.story is :opening(_) | :world(_)
+          or (result.story is :birthday(_, years, _) and years <= age)
+      }
+    }
+  }
+
   // The inside pages use the streams from 0 up.
   var rng = random.stream(town.seed, -1 - issue)
   story: Story = if town.landmark_in(issue) is some(work) {
