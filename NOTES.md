@@ -29,7 +29,7 @@
 - "A little later" is within ten weeks, and "a little earlier" within two years. The gauge and the
   notebook take her at her word.
 - An issue has one headline. A public work's opening comes first, then world news, and then the
-  birthday of a work. Of two works that share a birthday, only one is named.
+  birthday of a work. Of two works that share a birthday, only the newer is named.
 - Zooming in on a page again costs its time again.
 - The gauge and the notebook take in only what the patron is shown, and the headline of a public
   work that she has been shown a memory of.

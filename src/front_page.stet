@@ -87,18 +87,23 @@ pub fn headline(town: Town, issue: Issue) -> Headline uses nothing {
 }
 
 fn landmark_news(edit rng: Rng, landmarks: [Landmark], issue: Issue) -> Story? {
-  for landmark in landmarks {
-    years = whole_years_in(issue - landmark.opened)
-    if years >= 1 and issue == landmark.opened + weeks_in(years) {
-      // One at the end of December may not be in the paper until January.
-      year = year_of(landmark.opened) + years
-      return :birthday(landmark.work, years, if year == year_of(issue) { none } else { year })
-    }
+  celebrating = landmarks.filter(landmark => has_birthday(landmark, issue))
+  if celebrating.max_by(landmark => landmark.opened) is some(newest) {
+    years = whole_years_in(issue - newest.opened)
+
+    // A birthday at the end of December may not be in the paper until January.
+    year = year_of(newest.opened) + years
+    return :birthday(newest.work, years, if year == year_of(issue) { none } else { year })
   }
 
   if not rng.chance(0.25) { return none }
   coming = try rng.choice(landmarks.filter(landmark => issue < landmark.opened < issue + 260))
   :progress(coming.work, stage_at(coming.opened - issue))
+}
+
+fn has_birthday(landmark: Landmark, issue: Issue) -> Bool {
+  years = whole_years_in(issue - landmark.opened)
+  years >= 1 and issue == landmark.opened + weeks_in(years)
 }
 
 table stage_at(weeks_to_go: Int) -> Stage {
