@@ -74,3 +74,9 @@ test "no page repeats a paragraph" {
     expect Set.of(bodies).size == bodies.size
   }
 }
+
+// The Saturday before Friday, January 5, 1951 was in 1950.
+test "a report in the year's first issue doesn't put the closing in the year before" {
+  issue = Issue(calendar.first_week_of(1951))
+  expect not paragraph(:about(bakery.firm, :farewell(:circus)), issue).body.contains("on Saturday")
+}
