@@ -80,3 +80,13 @@ test "a report in the year's first issue doesn't put the closing in the year bef
   issue = Issue(calendar.first_week_of(1951))
   expect not paragraph(:about(bakery.firm, :farewell(:circus)), issue).body.contains("on Saturday")
 }
+
+// The history has only the week of a closing, and every other notice counts from that.
+test "every report dates its closing to this week, and to no one day" {
+  report = paragraph(:about(each(bakery, hat_shop).firm, :farewell(each(Fate.all))), 1000)
+  text = "{report.heading} {report.body}"
+  expect text.contains("this week")
+  expect not ["Mon", "Tues", "Wednes", "Thurs", "Fri", "Satur", "Sun", "yester"].any(
+    day => text.contains("{day}day")
+  )
+}
