@@ -15,8 +15,8 @@ pub fn of(firm: Firm, fate: Fate) -> Story {
   match fate {
     :fire => Story {
       portent: "The fire warden has again spoken to {owner} about the flue at {shop}. Business goes on as usual.",
-      heading: "Monday's Alarm",
-      farewell: "{shop} will not reopen after Monday's chimney fire. {owner} let the stock burn in order to carry out the lodger's two children, and then went back for their cat.",
+      heading: "A Night Alarm",
+      farewell: "{shop} will not reopen after this week's chimney fire. {owner} let the stock burn in order to carry out the lodger's two children, and then went back for their cat.",
       reaction: "So that's how {he} got those scars. And all {he} ever said was that {he} had been careless.",
     }
     :legacy => Story {
@@ -34,7 +34,7 @@ pub fn of(firm: Firm, fate: Fate) -> Story {
     :circus => Story {
       portent: "{owner} has been seen juggling behind the counter at {shop}, and is up to five.",
       heading: "A Change of Career",
-      farewell: "{owner} locked up {shop} for the last time on Saturday, and has joined the Bellini Brothers Circus, where {he} will be billed as the Great {firm.surname}.",
+      farewell: "{owner} locked up {shop} for the last time this week, and has joined the Bellini Brothers Circus, where {he} will be billed as the Great {firm.surname}.",
       reaction: "We were told that {he} traveled in canvas goods. Well, I suppose {he} did.",
     }
     :generosity => Story {
@@ -52,7 +52,7 @@ pub fn of(firm: Firm, fate: Fate) -> Story {
     :lighthouse => Story {
       portent: "{owner} has hung a sea chart in {shop}, and studies it between customers.",
       heading: "Gone to the Coast",
-      farewell: "{owner} gave away the last of the stock at {shop} on Saturday, and has left to keep the light at Gannet Rock. Friends say that {he} has never seen the sea.",
+      farewell: "{owner} gave away the last of the stock at {shop} this week, and has left to keep the light at Gannet Rock. Friends say that {he} has never seen the sea.",
       reaction: "All those postcards of a lighthouse, and never a word on them. They were from {him}!",
     }
     :homeland => Story {
