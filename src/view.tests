@@ -217,3 +217,9 @@ test "the film shows both ends of the reel" {
   expect player.press("\{".repeat(9)).contains("START OF REEL")
   expect player.press("}".repeat(9)).contains("END OF REEL")
 }
+
+test "a year can be wound straight from the advertisements" {
+  var player = Player.new(1)
+  start = player.state.afternoon.issue
+  expect player.press("a]").contains("Friday, {calendar.long_date(start + 52)}")
+}
