@@ -223,3 +223,31 @@ test "a year can be wound straight from the advertisements" {
   start = player.state.afternoon.issue
   expect player.press("a]").contains("Friday, {calendar.long_date(start + 52)}")
 }
+
+test "apart from the arrows and Enter, the help's keys do the same on the film and on either page" {
+  (key, action): (Str, afternoon.Action) = each(
+    ("[", :wind(-52)),
+    ("]", :wind(52)),
+    ("\{", :wind(-261)),
+    ("}", :wind(261)),
+    ("a", :zoom_in(:advertisements)),
+    ("t", :zoom_in(:town_notes)),
+    ("z", :zoom_out),
+  )
+  var player = Player.new(1)
+  _ = player.press("}" + each("", "a", "t"))
+  var expected = copy player.state.afternoon
+  expected.act(player.state.reel.town, action)
+
+  expect player.press("n").contains("Moved to") and player.press(" ?").contains("Which way?")
+  _ = player.press(" " + key)
+  expect player.state.afternoon == expected
+}
+
+test "on a page, the keys that choose a paragraph never wind, even past the last one" {
+  var player = Player.new(1)
+  _ = player.press(each("a", "t"))
+  before = copy player.state.afternoon
+  _ = player.press("\x1b[{each("A", "B", "C", "D", "5~", "6~")}".repeat(20))
+  expect player.state.afternoon == before
+}
