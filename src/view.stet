@@ -22,12 +22,15 @@ const film_tick = 30ms
 const nearly_closing = 30m
 
 // The keys that wind back and forward, and by how many weeks.
-const winding_keys: List<(Key, Key, Distance)> = [
+type Winder = (Key, Key, Distance)
+
+const brackets: List<Winder> = [(:char('['), :char(']'), 52), (:char('{'), :char('}'), 261)]
+
+// On an open page, these choose a paragraph instead.
+const arrows: List<Winder> = [
   (:up, :down, 1),
   (:left, :right, screenful),
-  (:char('['), :char(']'), 52),
   (:page_up, :page_down, 52),
-  (:char('{'), :char('}'), 261),
 ]
 
 // This runs again after every key or timer, so it changes the state only inside a handler.
@@ -105,6 +108,7 @@ fn reader(edit state: App) {
     moving_film(edit state)
   }
 
+  wind_on(edit state, brackets)
   if ui.is_pressed(:char('a')) { state.act(:zoom_in(:advertisements)) }
   if ui.is_pressed(:char('t')) { state.act(:zoom_in(:town_notes)) }
   if ui.is_pressed(:char('n')) { state.open_notebook() }
@@ -125,7 +129,11 @@ fn moving_film(edit state: App) {
     ("q", "quit"),
   ])
 
-  for (back, forward, weeks) in winding_keys {
+  wind_on(edit state, arrows)
+}
+
+fn wind_on(edit state: App, keys: [Winder]) {
+  for (back, forward, weeks) in keys {
     if ui.is_pressed(back) { state.act(:wind(-weeks)) }
     if ui.is_pressed(forward) { state.act(:wind(weeks)) }
   }
