@@ -251,3 +251,8 @@ test "on a page, the keys that choose a paragraph never wind, even past the last
   _ = player.press("\x1b[{each("A", "B", "C", "D", "5~", "6~")}".repeat(20))
   expect player.state.afternoon == before
 }
+
+test "the patron isn't cut short on a terminal of 60 columns" {
+  var player = Player.at_the_desk(1, (60, 24))
+  expect prose(player.press(" ")).contains("Do show me whatever you find.”")
+}
