@@ -256,3 +256,14 @@ test "the patron isn't cut short on a terminal of 60 columns" {
   var player = Player.at_the_desk(1, (60, 24))
   expect prose(player.press(" ")).contains("Do show me whatever you find.”")
 }
+
+test "along a trail, all that the patron says is on the screen, at any width from 40 up" {
+  var player = Player.at_the_desk(u32(each(1, 2)), (each(40, 50, 60, 70, 120), 24))
+  _ = player.press(" ")
+  for action in copy player.state.case().trail {
+    expect prose(player.look()).contains("“{player.state.remark}”")
+    _ = player.press(keys_for(action))
+  }
+
+  expect player.state.afternoon.outcome == :answered
+}
