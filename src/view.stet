@@ -197,8 +197,15 @@ fn desk(state: App) {
     height: :fixed(2),
     (edit frame) => film.draw_gauge(edit frame, state.shown_issue, state.afternoon.findings),
   )
-  ui.column(height: :fixed(2), padding: (1, 0), () => ui.styled_text([
-    Run { text: "{state.patron().title}: ", style: styles.accent },
-    Run { text: "“{state.remark}”" },
-  ]))
+  ui.row(padding: (1, 0), () => {
+    // She gets at least two rows, so that the film doesn't jump when she has little to say.
+    ui.column(width: :fixed(0), height: :fixed(2), () => {})
+    ui.styled_text(
+      [
+        Run { text: "{state.patron().title}: ", style: styles.accent },
+        Run { text: "“{state.remark}”" },
+      ],
+      width: :fill,
+    )
+  })
 }
