@@ -156,6 +156,15 @@ pub fn Afternoon.act(edit self, town: Town, action: Action) {
     @findings == (old @findings).with_notice(notice, @issue)
   }
 
+  // She never overlooks the headline that she's waiting for. A reader would wind back forever.
+  claim if @outcome == :searching
+      and action is :wind(_) | :zoom_out
+      and @findings.lead is :open(work, _) {
+    every landmark in town.landmarks {
+      if landmark.work == work { landmark.opened < @issue - 6 or landmark.opened > @issue + 6 }
+    }
+  }
+
   // Whatever the player does, the clues never rule out the issue that has the answer.
   claim every shop in town.shops {
     if (old @findings).are_right(town, shop) { @findings.are_right(town, shop) }

@@ -20,12 +20,19 @@ pub type App {
   // Whatever the player has done, the issues that are left include the one with the answer.
   claim any shop in @reel.town.shops { @afternoon.findings.are_right(@reel.town, shop) }
 
+  // The question on the screen is the one that has to be answered.
+  claim @reel.cases.get(@earlier.size)?.question == @afternoon.findings.question
+
   // The reel never changes under the player, so neither does anything that's printed from it.
   claim every method { @reel == old @reel }
 
 // Begins the first of the reel's cases that hasn't been played.
 pub fn App.new(take reel: Reel, take earlier: List<Afternoon> = []) -> App {
-  claim result.reel == old reel
+  claim result.reel == old reel and result.earlier == old earlier
+
+  // The player gets the very afternoon that the case's trail was found in, with all of its time.
+  claim result.reel.cases.get(result.earlier.size) is some(case)
+    and result.afternoon == Afternoon.new(case.question, case.time_allowed)
 
   Case { question, time_allowed, .. } = reel.cases[earlier.size]
   next = Afternoon.new(question, time_allowed)
@@ -48,6 +55,9 @@ pub fn App.open_help(edit self) { @screen = :help }
 
 // Leaves a screen of text for the one that follows it.
 pub fn App.go_on(edit self) {
+  // Reading the question, the notebook or the help is free.
+  claim if old @screen != :verdict { @afternoon == old @afternoon }
+
   match @screen {
     :request | :notebook | :help => @screen = :reader
     :verdict if @earlier.size + 1 < @reel.cases.size =>

@@ -140,6 +140,9 @@ pub data Town { name: Text, seed: u64, shops: List<Shop>, landmarks: List<Landma
   where every one in shops {
     every other in shops { one == other or not one.clashes_with(other) }
   }
+    and every later in 0..shops.size {
+      every sooner in 0..later { shops[sooner] != shops[later] }
+    }
     and every one in landmarks {
       every other in landmarks {
         one == other or (one.work != other.work and one.opened != other.opened)
