@@ -146,7 +146,16 @@ fn wrong_words(reel: Reel) -> List<Text> {
   wrong
 }
 
-// On reels 106 and 295, a rival opens in the very issue that has the answer.
+test "on reels 106 and 295, a rival opens in the very issue that has an answer" {
+  reel = Reel.new(each(106, 295))
+  asked = reel.cases.filter_map(case => reel.town.shop_of(case.question.firm))
+  expect asked.any(
+    shop => reel.town.shops.any(
+      rival => rival.firm.trade == shop.firm.trade and rival.opened == shop.closed
+    )
+  )
+}
+
 test "no paragraph on a reel makes her send the player the wrong way" {
   set_time_limit(120s)
   expect wrong_words(Reel.new(each(0, 1, 2, 106, 295))) == []

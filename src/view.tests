@@ -2,6 +2,7 @@ import ./calendar
 import ./front_page
 import ./patrons
 import ./reel { Reel }
+import ./stories
 
 // Runs the view with no terminal.
 type Player { state: App, session: ui.Session }
@@ -53,8 +54,10 @@ test "winding shows the masthead and a season's headlines" {
   screen = player.press("]")
   expect screen.contains("T h e") and screen.contains("1:01 pm · 3 h 59 min left")
   for offset in -6..=6 {
+    issue = player.state.afternoon.issue + offset
+    headline = front_page.headline(player.state.reel.town, issue).text
     expect screen.contains(
-      front_page.headline(player.state.reel.town, player.state.afternoon.issue + offset).text
+      if offset == 0 { headline } else { "{calendar.short_date(issue)}   {headline}" }
     )
   }
 }
@@ -158,7 +161,9 @@ test "the gauge and the notebook close in on the answer, and never leave it out"
     expect gauge.count(mark => mark == '━') <= 80 * known.issues_left() / 2087 + 2
 
     span = "Closed {calendar.long_date(known.earliest)} to {calendar.long_date(known.latest)}"
-    expect prose(player.press("n")).contains(span)
+    was_at = "Was at {shop.first_address}, in {calendar.month_and_year(known.question.last_seen)}"
+    moved_to = if known.last_address is none { "?" } else { shop.last_stay().address.text() }
+    expect prose(player.press("n")).contains("{was_at} Moved to {moved_to} {span}")
     _ = player.press(" ")
   }
 
@@ -266,4 +271,50 @@ test "along a trail, all that the patron says is on the screen, at any width fro
   }
 
   expect player.state.afternoon.outcome == :answered
+}
+
+// Returns the words in the marker's column, from the marker down.
+fn marked_words(screen: Str) -> Text {
+  lines = screen.lines().map(line => line.pad_end(80).char_list())
+  top = lines.find_where(line => line.has('▶')) else panic("nothing is marked")
+  left = if lines[top][..40].has('▶') { 0 } else { 40 }
+  prose(
+    lines[top..].map(line => line[left..left + 40].map(letter => "{letter}").join("")).join(" ")
+  )
+}
+
+test "each paragraph can be read in full, and Enter shows the one that's marked" {
+  var player = Player.new(u32(each(1..4)))
+  town = copy player.state.reel.town
+  shop = copy town.shop_of(player.state.case().question.firm) else panic("there's no such shop")
+  page = each(Page.all)
+  _ = player.press(
+    keys_for(:wind(shop.closed - player.state.afternoon.issue)) + keys_for(:zoom_in(page))
+  )
+
+  for notice in paper.read(town, shop.closed, page) {
+    Paragraph { heading, body } = wording.paragraph(notice, shop.closed)
+    expect marked_words(player.look()).starts_with(prose("▶ {heading.upper_ascii()} {body}"))
+
+    is_answer = notice == :about(shop.firm, :farewell(shop.fate))
+    expect player.press("\r\x1b[C").contains("to spare") == is_answer
+    if is_answer { break }
+  }
+
+  expect (player.state.screen == :verdict) == (page == :town_notes)
+}
+
+test "a player who finds nothing is told each shop's own story, and gets no credit" {
+  var player = Player.at_the_desk(1)
+  for _ in 0..3 {
+    screen = prose(player.press(" " + "at".repeat(25)))
+    shop = player.state.reel.town.shop_of(player.state.case().question.firm)
+      else panic("there's no such shop")
+    expect screen.contains(
+      "{calendar.long_date(shop.closed)} {stories.of(shop.firm, shop.fate).farewell}"
+    )
+    _ = player.press(" ")
+  }
+
+  expect player.look().contains("You answered 0 of 3") and player.look().count("not found") == 3
 }
