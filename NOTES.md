@@ -5,6 +5,12 @@
   questions, each with an afternoon of its own, and the first is always the great-uncle's bakery.
 - SPEC.md doesn't say what makes a trail. Here it's a search that a reader could make from the
   patron's words and the printed pages alone, without knowing where the answer is.
+- Does "one consistent town history" allow a story to happen twice? There are ten endings for all of
+  a town's shops, so on about two reels in three, several people leave to keep the light at Gannet
+  Rock. The three questions never share an ending. The alternative is to give the other shops plain
+  closings, which would also make the answer stand out on its page.
+- Should a birthday headline satisfy "Find that headline"? Here only the opening does, though a
+  player can count back from a birthday. The alternative is for the patron to do that sum too.
 
 ## Rules that must always hold
 1. Every notice agrees with one history of the town, in which no two shops share a name, or have
@@ -31,6 +37,7 @@
 - An issue has one headline. A public work's opening comes first, then world news, and then the
   birthday of a work. Of two works that share a birthday, only the newer is named.
 - Zooming in on a page again costs its time again.
-- The gauge and the notebook take in only what the patron is shown, and the headline of a public
-  work that she has been shown a memory of.
+- The gauge and the notebook take in only what the patron is shown, and the opening of a public
+  work that she has been shown a memory of. "Moved to" is filled in only from a notice that has the
+  shop in business there.
 - Nothing is saved.

@@ -1,5 +1,6 @@
-// What the clues so far say about when a shop closed. The code here sees only what's printed. The
-// town appears in its claims alone, which say that no clue ever rules out the true week.
+// What the clues so far say about when a shop closed. The code here knows only what's printed, and
+// how long each kind of news runs. The town appears in its claims alone, which say that no clue
+// ever rules out the true week.
 import ./calendar { Issue, first_week_of, last_issue, last_week_of, weeks_in, year_of }
 import ./news { News, Years }
 import ./paper { Notice }
