@@ -1,30 +1,30 @@
 # Notes
 
 ## Open questions
-- SPEC.md tells of one patron and one afternoon, but also of "each question". Here a reel has three
-  questions, each with an afternoon of its own, and the first is always the great-uncle's bakery.
-- SPEC.md doesn't say what makes a trail. Here it's a search that a reader could make from the
-  patron's words and the printed pages alone, without knowing where the answer is.
-- Does "one consistent town history" allow a story to happen twice? There are ten endings for all of
-  a town's shops, so on about two reels in three, several people leave to keep the light at Gannet
-  Rock. The three questions never share an ending. The alternative is to give the other shops plain
-  closings, which would also make the answer stand out on its page.
-- Should a birthday headline satisfy "Find that headline"? Here only the opening does, though a
-  player can count back from a birthday. The alternative is for the patron to do that sum too.
+- If a memory dates the closing by the photograph's own public work, should Mrs. Calloway still say
+  "Find that headline"? Here she does, since clues work as on other days. The alternative is for her
+  to give the year at once, from the date that she already has.
 
 ## Rules that must always hold
 1. Every notice agrees with one history of the town, in which no two shops share a name, or have
    one address or one trade at the same time.
 2. No shop advertises before it opens or after it closes.
-3. A clue never sends me the wrong way.
-4. Every question has a trail of clues that I can follow in the time allowed.
+3. A clue never sends me the wrong way, at any stage.
+4. Every question has a trail, found from the patron's words and the printed pages alone, that wins
+   with a quarter of the time to spare. Thursday's dates, names and traces the shop.
 5. One paragraph on the reel answers the question, and nothing else wins.
 6. An issue reads the same whenever I come back to it.
 7. The clock charges me just what it says it will, and never runs past closing time.
+8. Mrs. Calloway names only the shop that was really at the photograph's address that week. Until
+   she does, or the afternoon ends, nothing but the newspaper gives away its name, owner or trade.
 
 ## Other rules
-- The reel has every Friday from 1920 to 1959, and each afternoon starts at the patron's own date.
-- A shop that's asked about has moved exactly once, and its patron knows only the first address.
+- The reel has every Friday from 1920 to 1959.
+- A reel has four questions, each with an afternoon of its own, and the first is always the
+  great-uncle's bakery. No two share a trade or an ending, though an ending may recur in the town.
+- From Monday to Wednesday, the shop has moved exactly once, its patron knows only the first
+  address, and the film starts at her date.
+- Only the opening satisfies "Find that headline", or dates the photograph. A birthday doesn't.
 - "The year after" and "2 years before" count calendar years. So does the age of a public work, and
   a December birthday that's printed in January gives its year.
 - An open shop misses about two issues in five, so a silent page proves nothing.
@@ -38,6 +38,23 @@
   birthday of a work. Of two works that share a birthday, only the newer is named.
 - Zooming in on a page again costs its time again.
 - The gauge and the notebook take in only what the patron is shown, and the opening of a public
-  work that she has been shown a memory of. "Moved to" is filled in only from a notice that has the
-  shop in business there.
+  work that she's waiting for. "Moved to" is filled in only from a notice that has the shop in
+  business there.
+- The summary's best verdict is for four of four.
 - Nothing is saved.
+
+### Thursday's photograph
+- It gives an address, and the opening of a public work. The shop traded there that week, and was
+  gone by 1960. It never moved, or moved once before or after, and she doesn't know which.
+- The film starts at January 5, 1940, with the whole reel open.
+- She dates it, free, when the film stops within six issues of the opening. The span then begins the
+  week after. Until then she forgets any paragraph, which still costs two minutes.
+- Once it's dated, a paragraph that has a shop trading at the address names it if it's in that very
+  issue, or is a later advertisement "since" a year before the photograph's, or a later anniversary
+  that counts back to that week or earlier. That paragraph is an ordinary clue too. Nothing else
+  names it or narrows the span, and what she turned down has to be shown again to count later.
+- She takes an address as the shop's last only from a paragraph that says it moved there, or has it
+  trading somewhere new after the photograph. Until then a stranger at any address proves nothing.
+- The report of the right shop's closing wins, even before dating or naming.
+- The photograph is chosen last, so a reel has the town and the first three questions that it would
+  have without one, unless that town has no fair photograph.
