@@ -1,7 +1,8 @@
 // The rules of one afternoon at the microfilm reader: what the player can do, and what it costs.
 import ./calendar { Issue, last_issue }
-import ./findings { Findings, Question }
+import ./findings { Findings }
 import ./paper { Notice, Page }
+import ./questions { Sighting }
 import ./town { Landmark, Town }
 
 pub const time_to_wind_one_issue = 1s
@@ -51,7 +52,7 @@ pub type Afternoon {
   // The clock never runs past closing time.
   claim @time_left >= 0s
 
-pub fn Afternoon.new(question: Question, time_allowed: Duration) -> Afternoon {
+pub fn Afternoon.new(question: Sighting, time_allowed: Duration) -> Afternoon {
   require time_allowed >= 0s
   claim result.findings == Findings.new(question) and result.time_left == time_allowed
   claim result.issue == question.last_seen and result.page is none

@@ -4,13 +4,10 @@
 import ./calendar { Issue, first_week_of, last_issue, last_week_of, weeks_in, year_of }
 import ./news { News, Years }
 import ./paper { Notice }
+import ./questions { Sighting }
 import ./town { Address, Firm, Landmark, PublicWork, Shop, Town }
 
-// What the patron knows: the shop was at its first address in this week, it moved once, and it was
-// gone by the end of the reel.
-pub data Question { firm: Firm, address: Address, last_seen: Issue }
-
-pub spec fn is_about(question: Question, shop: Shop) -> Bool {
+pub spec fn is_about(question: Sighting, shop: Shop) -> Bool {
   question.firm == shop.firm
     and question.address == shop.first_address
     and shop.opened <= question.last_seen < shop.closed <= last_issue
@@ -21,7 +18,7 @@ pub type Lead = unknown | open(work: PublicWork, years_after: Years) | followed
 
 // The answer is in an issue from `earliest` to `latest`, including both.
 pub type Findings {
-  pub readonly question: Question,
+  pub readonly question: Sighting,
   pub readonly earliest: Int,
   pub readonly latest: Int = last_issue,
   pub readonly last_address: Address? = none,
@@ -42,7 +39,7 @@ pub spec fn Findings.are_right(self, town: Town, shop: Shop) -> Bool {
     }
 }
 
-pub fn Findings.new(question: Question) -> Findings {
+pub fn Findings.new(question: Sighting) -> Findings {
   Findings { question, earliest: question.last_seen + 1 }
 }
 
@@ -152,7 +149,7 @@ fn Findings.not_after(self, week: Int) -> Findings {
   Findings { ..self, latest: min(@latest, week) }
 }
 
-pub proof fn the_patron_is_right(question: Question, town: Town, shop: Shop) {
+pub proof fn the_patron_is_right(question: Sighting, town: Town, shop: Shop) {
   require is_about(question, shop)
   claim Findings.new(question).are_right(town, shop)
 }

@@ -1,9 +1,10 @@
 // The people who bring the questions, and what they make of each paragraph.
 import ./afternoon { Clue }
 import ./calendar { Issue, Week, long_date, month_and_year, year_of }
-import ./findings { Findings, Question }
+import ./findings { Findings }
 import ./news { News }
 import ./paper { Notice }
+import ./questions { Sighting }
 import ./town { Shop, Town }
 import ./wording
 
@@ -15,7 +16,7 @@ pub table Patron | day: Str    | title: Str {
 }
 
 // Returns what the patron says on coming to the desk, a paragraph at a time.
-pub fn Patron.request(self, question: Question) -> List<Text> {
+pub fn Patron.request(self, question: Sighting) -> List<Text> {
   firm = question.firm
   (relative, keepsake) = match self {
     :ellery => ("great-uncle", "this receipt for a birthday cake")
@@ -30,7 +31,7 @@ pub fn Patron.request(self, question: Question) -> List<Text> {
   ]
 }
 
-pub fn first_remark(question: Question) -> Text {
+pub fn first_remark(question: Sighting) -> Text {
   "It was in business in {month_and_year(question.last_seen)}, so wind on some years and try the advertisements. Do show me whatever you find."
 }
 

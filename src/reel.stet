@@ -2,8 +2,9 @@
 import random { Rng }
 import ./calendar { last_issue }
 import ./afternoon { Action }
-import ./findings { Question }
+import ./findings
 import ./history
+import ./questions { Sighting }
 import ./town { Shop, Town }
 import ./trail
 
@@ -18,7 +19,7 @@ const fewest_clues = 5
 const least_time_before_move = 52
 const least_time_after_closing = 156
 
-pub data Case { question: Question, time_allowed: Duration, trail: List<Action> }
+pub data Case { question: Sighting, time_allowed: Duration, trail: List<Action> }
 
 // Whether the trail reaches the answer with a quarter of the time to spare.
 pub spec fn Case.is_solvable(self, town: Town) -> Bool {
@@ -26,7 +27,7 @@ pub spec fn Case.is_solvable(self, town: Town) -> Bool {
 }
 
 // Whether all that the patron says of her shop is so, including that it moved after her date.
-pub spec fn is_told_truly(question: Question, shop: Shop) -> Bool {
+pub spec fn is_told_truly(question: Sighting, shop: Shop) -> Bool {
   findings.is_about(question, shop) and shop.move is some(move) and question.last_seen < move.week
 }
 
@@ -101,7 +102,7 @@ fn make_case(edit rng: Rng, town: Town, shop: Shop, time_allowed: Duration) -> C
   (first, last) = (max(shop.opened, 0), move.week - least_time_before_move)
   if first > last or shop.closed > last_issue - least_time_after_closing { return none }
 
-  question = Question {
+  question = Sighting {
     firm: shop.firm,
     address: shop.first_address,
     last_seen: rng.between(first, last),

@@ -1,5 +1,5 @@
 // A town that's small enough to reason about by hand, for the other tests.
-import ./findings { Question }
+import ./questions { Sighting }
 import ./town { Address, Firm, Landmark, Move, Shop, Town }
 
 pub const mill_street = Address { number: 14, street: "Mill Street" }
@@ -43,4 +43,4 @@ pub const millbrook = Town {
   landmarks: [Landmark { work: :bandstand, opened: 60 }, bridge],
 }
 
-pub const bakery_question = Question { firm: bakery.firm, address: mill_street, last_seen: 200 }
+pub const bakery_question = Sighting { firm: bakery.firm, address: mill_street, last_seen: 200 }
