@@ -9,8 +9,8 @@ import ./town { Address, Firm, Landmark, PublicWork, Shop, Town }
 
 pub spec fn is_about(question: Sighting, shop: Shop) -> Bool {
   question.firm == shop.firm
-    and question.address == shop.first_address
-    and shop.opened <= question.last_seen < shop.closed <= last_issue
+    and shop.stay_in(question.last_seen)?.address == question.address
+    and shop.closed <= last_issue
 }
 
 // A memory dates the closing by a public work, whose opening then has to be found in the headlines.
@@ -62,7 +62,9 @@ fn Findings.with_own_news(self, item: News, issue: Issue) -> Findings {
         | :anniversary(address, _)
         | :removal(_, address)
         | :to_let(_, some(address)) => {
-      last_address = if address == @question.address { @last_address } else { some(address) }
+      is_somewhere_new = address != @question.address and issue > @question.last_seen
+      has_moved = tells_of_a_move(item) or is_somewhere_new
+      last_address = if has_moved { some(address) } else { @last_address }
       Findings { ..@not_before(issue + 1), last_address }
     }
     :portent(_) => @not_before(issue + 1).not_after(issue + news.portent_run)
@@ -74,6 +76,11 @@ fn Findings.with_own_news(self, item: News, issue: Issue) -> Findings {
       Findings { ..@not_after(issue - 1), lead }
     }
   }
+}
+
+// Whether the news says that its shop moved to where it's trading. No shop moves twice.
+fn tells_of_a_move(item: News) -> Bool {
+  item is :advertisement(_, _, some(_)) | :removal(_, _) | :to_let(_, some(_))
 }
 
 // A shop that has taken over our shop's trade or its last address, after ours was seen, can only

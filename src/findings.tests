@@ -123,3 +123,26 @@ test "every paragraph about a newcomer points back" {
 
   expect tried > 1000
 }
+
+const seen_after_the_move =
+  Findings.new(Sighting { firm: bakery.firm, address: river_road, last_seen: 960 })
+
+test "the address where it was seen is its last, once a paragraph says that it moved there" {
+  (item, issue): (News, Issue) = each(
+    (:removal(mill_street, river_road), 502),
+    (:to_let(mill_street, river_road), 510),
+    (:advertisement(river_road, 1929, mill_street), 600),
+    (:advertisement(river_road, 1929, mill_street), 960),
+  )
+  known = seen_after_the_move.with_notice(:about(bakery.firm, item), issue)
+  expect known.last_address == river_road and known.span() == (961, 2086)
+}
+
+test "neither an earlier address nor an anniversary where it was seen gives its last address" {
+  known = seen_after_the_move
+  expect known.with_notice(:about(bakery.firm, :advertisement(mill_street, 1921, none)), 300)
+    == known
+  expect known.with_notice(:about(bakery.firm, :anniversary(river_road, 9)), 970).last_address
+    is none
+  expect known.with_notice(:about(laundry.firm, :opening(river_road)), 1030) == known
+}

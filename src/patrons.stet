@@ -98,7 +98,7 @@ fn from_own_news(item: News, known: Findings) -> Text {
         | :anniversary(address, _)
         | :removal(_, address)
         | :to_let(_, some(address)) => {
-      moved = if address == known.question.address { "at" } else { "but moved to" }
+      moved = if address == known.last_address { "but moved to" } else { "at" }
       "Still in business, {moved} {address}. Look later."
     }
     :portent(_) => "Still in business, but something's afoot. Look a little later."
