@@ -2,8 +2,8 @@
 import ./calendar { Issue, last_issue }
 import ./findings { Findings }
 import ./paper { Notice, Page }
-import ./questions { Sighting }
-import ./town { Landmark, Town }
+import ./questions { Question }
+import ./town { Firm, Landmark, Town }
 
 pub const time_to_wind_one_issue = 1s
 pub const time_to_read = 5m
@@ -52,13 +52,21 @@ pub type Afternoon {
   // The clock never runs past closing time.
   claim @time_left >= 0s
 
-pub fn Afternoon.new(question: Sighting, time_allowed: Duration) -> Afternoon {
+pub fn Afternoon.new(question: Question, time_allowed: Duration) -> Afternoon {
   require time_allowed >= 0s
   claim result.findings == Findings.new(question) and result.time_left == time_allowed
-  claim result.issue == question.last_seen and result.page is none
+  claim result.page is none and match question {
+    :sighting(seen) => result.issue == seen.last_seen
+    :photograph(_) => result.issue == calendar.first_week_of(1940)
+  }
+
   claim result.outcome == :searching and result.clues.is_empty()
 
-  Afternoon { time_left: time_allowed, issue: question.last_seen, findings: Findings.new(question) }
+  Afternoon {
+    time_left: time_allowed,
+    issue: question.first_issue(),
+    findings: Findings.new(question),
+  }
 }
 
 // Returns the paragraphs that can be read now. There are none until the player zooms in.
@@ -73,14 +81,20 @@ pub fn Afternoon.notices(self, town: Town) -> List<Notice> {
   paper.read(town, @issue, page)
 }
 
-pub fn Afternoon.is_answer(self, notice: Notice) -> Bool {
-  notice is :about(firm, :farewell(_)) and firm == @findings.question.firm
+// Whether this is the patron's shop, though she may not know that yet.
+spec fn is_her_shop(firm: Firm, question: Question, town: Town) -> Bool {
+  match question {
+    :sighting(seen) => firm == seen.firm
+    :photograph(photograph) => any shop in town.shops {
+      shop.firm == firm and photograph.is_of(town, shop)
+    }
+  }
 }
 
-spec fn shows_the_answer(before: Afternoon, notices: [Notice], action: Action) -> Bool {
+spec fn shows_the_answer(before: Afternoon, town: Town, notices: [Notice], action: Action) -> Bool {
   action is :show(index)
     and notices.get(index) is some(:about(firm, :farewell(_)))
-    and firm == before.findings.question.firm
+    and is_her_shop(firm, before.findings.question, town)
 }
 
 spec fn price(before: Afternoon, notices: [Notice], action: Action) -> Duration {
@@ -117,7 +131,7 @@ pub fn Afternoon.act(edit self, town: Town, action: Action) {
   // An action costs just its price, and the afternoon ends only by the answer or by the clock.
   claim if old @outcome != :searching {
     self == old self
-  } else if shows_the_answer(old self, (old self).notices(town), action) {
+  } else if shows_the_answer(old self, town, (old self).notices(town), action) {
     @outcome == :answered and @time_left == old @time_left
   } else if price(old self, (old self).notices(town), action) <= old @time_left {
     @outcome == :searching
@@ -137,7 +151,7 @@ pub fn Afternoon.act(edit self, town: Town, action: Action) {
   claim @findings.question == old @findings.question
   claim if old @outcome == :searching and @outcome == :answered {
     @page == Page.town_notes and every shop in town.shops {
-      if shop.firm == @findings.question.firm { @issue == shop.closed }
+      if is_her_shop(shop.firm, @findings.question, town) { @issue == shop.closed }
     }
   }
 
@@ -166,6 +180,17 @@ pub fn Afternoon.act(edit self, town: Town, action: Action) {
     }
   }
 
+  // Nor does she overlook the one that dates her photograph.
+  claim if @outcome == :searching
+      and action is :wind(_) | :zoom_out
+      and @findings.progress is :undated(photograph) {
+    every landmark in town.landmarks {
+      if landmark.work == photograph.work {
+        landmark.opened < @issue - 6 or landmark.opened > @issue + 6
+      }
+    }
+  }
+
   // Whatever the player does, the clues never rule out the issue that has the answer.
   claim every shop in town.shops {
     if (old @findings).are_right(town, shop) { @findings.are_right(town, shop) }
@@ -176,7 +201,7 @@ pub fn Afternoon.act(edit self, town: Town, action: Action) {
     :wind(weeks) => @wind(town, weeks)
     :zoom_in(page) => @zoom_in(page)
     :zoom_out => @zoom_out(town)
-    :show(index) => if @notices(town).get(index) is some(notice) { @show(notice) }
+    :show(index) => if @notices(town).get(index) is some(notice) { @show(town, notice) }
   }
 }
 
@@ -215,9 +240,10 @@ fn Afternoon.zoom_in(edit self, page: Page) {
   if @page != page and @spend(time_to_read) { @page = page }
 }
 
-fn Afternoon.show(edit self, notice: Notice) {
+fn Afternoon.show(edit self, town: Town, notice: Notice) {
   // The answer takes no time, so that finding it in the last minute still counts.
-  if @is_answer(notice) { @outcome = :answered } else if not @spend(time_to_show) { return }
+  is_answer = notice is :about(firm, :farewell(_)) and @findings.question.asks_after(town, firm)
+  if is_answer { @outcome = :answered } else if not @spend(time_to_show) { return }
 
   @learn(Clue {
     issue: @issue,

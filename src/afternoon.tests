@@ -1,4 +1,4 @@
-import ./sample { bakery_question, laundry, millbrook }
+import ./sample { bakery, bakery_photograph, bakery_question, laundry, millbrook }
 
 fn Afternoon.open(edit self, issue: Issue, page: Page) {
   @act(millbrook, :wind(issue - @issue))
@@ -79,4 +79,30 @@ test "a lead is followed when its headline comes into view" {
   afternoon.act(millbrook, :wind(-1))
   expect afternoon.clues.map(clue => clue.issue) == [issue, 960]
   expect afternoon.findings.issues_left() == 52
+}
+
+test "a photograph is dated free, when the film stops within six issues of the opening" {
+  (issue, date): (Issue, Issue?) = each((967, none), (966, 960), (954, 960), (953, none))
+  var afternoon = Afternoon.new(bakery_photograph, 4h)
+  afternoon.act(millbrook, :wind(issue - 1044))
+  expect afternoon.issue == issue and afternoon.findings.date() == date
+  expect afternoon.time_left == 4h - 1s * (1044 - issue)
+}
+
+test "until then, each paragraph costs two minutes and is forgotten" {
+  var afternoon = Afternoon.new(bakery_photograph, 4h)
+  afternoon.open(each(502, 995, 1004, 1100, 1800), each(Page.all))
+  before = copy afternoon
+  paragraphs = afternoon.notices(millbrook).size
+  for index in 0..paragraphs { afternoon.act(millbrook, :show(index)) }
+  expect afternoon == Afternoon { ..before, time_left: before.time_left - 2m * paragraphs }
+}
+
+test "the report of the photographed shop's closing wins, even before dating or naming" {
+  var afternoon = Afternoon.new(bakery_photograph, 4h)
+  if each(false, true) { afternoon.act(millbrook, :wind(960 - 1044)) }
+  afternoon.open(bakery.closed, :town_notes)
+  time_left = afternoon.time_left
+  afternoon.show_where(is_farewell)
+  expect afternoon.outcome == :answered and afternoon.time_left == time_left
 }

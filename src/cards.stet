@@ -8,6 +8,7 @@ import ./front_page
 import ./patrons { Patron }
 import ./stories
 import ./styles
+import ./town { Firm }
 import ./trail
 
 fn heading(text: Str) { ui.text(text, style: styles.accent) }
@@ -31,10 +32,20 @@ fn prices() {
 
 pub fn notebook(state: App) {
   known = state.afternoon.findings
-  question = known.question
   ui.column(() => {
-    heading("{question.firm.name()}, kept by {question.firm.owner()}")
-    entry("Was at", "{question.address}, in {calendar.month_and_year(question.last_seen)}")
+    match known.question {
+      :sighting(seen) => {
+        heading(shop_and_owner(seen.firm))
+        entry("Was at", "{seen.address}, in {calendar.month_and_year(seen.last_seen)}")
+      }
+      :photograph(photograph) => {
+        heading("The photograph")
+        entry("On the back", "“{patrons.caption(photograph)}”")
+        entry("Date", known.date().map(issue => long_date(issue)) else "?")
+        entry("Name", known.firm().map(firm => shop_and_owner(firm)) else "?")
+      }
+    }
+
     entry("Moved to", known.last_address.map(address => address.text()) else "?")
     entry(
       "Closed",
@@ -48,6 +59,8 @@ pub fn notebook(state: App) {
     clue_list("Clues", state.afternoon.clues)
   }
 }
+
+fn shop_and_owner(firm: Firm) -> Text { "{firm.name()}, kept by {firm.owner()}" }
 
 pub fn help() {
   ui.column(() => {
@@ -79,8 +92,7 @@ pub fn help() {
 
 pub fn verdict(state: App) {
   (town, case) = (state.reel.town, state.case())
-  shop =
-    town.shop_of(case.question.firm) else panic("every question is about one of the town's shops")
+  shop = case.question.shop_in(town)
   story = stories.of(shop.firm, shop.fate)
   is_answered = state.afternoon.outcome == :answered
 
@@ -140,7 +152,8 @@ pub fn summary(state: App) {
         "not found"
       }
 
-      entry(Patron.all[index].day, "{one.findings.question.firm.name()}, {ending}")
+      shop = one.findings.question.shop_in(state.reel.town)
+      entry(Patron.all[index].day, "{shop.firm.name()}, {ending}")
     }
   })
 

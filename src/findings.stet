@@ -4,21 +4,19 @@
 import ./calendar { Issue, first_week_of, last_issue, last_week_of, weeks_in, year_of }
 import ./news { News, Years }
 import ./paper { Notice }
-import ./questions { Sighting }
+import ./questions { Photograph, Question, Sighting }
 import ./town { Address, Firm, Landmark, PublicWork, Shop, Town }
 
-pub spec fn is_about(question: Sighting, shop: Shop) -> Bool {
-  question.firm == shop.firm
-    and shop.stay_in(question.last_seen)?.address == question.address
-    and shop.closed <= last_issue
-}
+// A photograph has to be dated, and then its shop named, before that shop can be traced.
+pub type Progress = undated(Photograph) | dated(Photograph, taken: Issue) | named(Sighting)
 
 // A memory dates the closing by a public work, whose opening then has to be found in the headlines.
 pub type Lead = unknown | open(work: PublicWork, years_after: Years) | followed
 
 // The answer is in an issue from `earliest` to `latest`, including both.
 pub type Findings {
-  pub readonly question: Sighting,
+  pub readonly question: Question,
+  pub readonly progress: Progress,
   pub readonly earliest: Int,
   pub readonly latest: Int = last_issue,
   pub readonly last_address: Address? = none,
@@ -26,8 +24,9 @@ pub type Findings {
 }
 
 pub spec fn Findings.are_right(self, town: Town, shop: Shop) -> Bool {
-  is_about(@question, shop)
-    and shop.opened < @earliest <= shop.closed <= @latest
+  @question.is_about(town, shop)
+    and @earliest <= shop.closed <= @latest
+    and @has_made_true_progress(town, shop)
     and (@last_address is none
       or (shop.move is some(move) and @last_address == move.to and move.week < @earliest))
     and if @lead is :open(work, years_after) {
@@ -39,8 +38,43 @@ pub spec fn Findings.are_right(self, town: Town, shop: Shop) -> Bool {
     }
 }
 
-pub fn Findings.new(question: Sighting) -> Findings {
-  Findings { question, earliest: question.last_seen + 1 }
+// Whether the date and the name are the true ones, as far as they're known.
+spec fn Findings.has_made_true_progress(self, town: Town, shop: Shop) -> Bool {
+  match @progress {
+    :undated(photograph) => @question == :photograph(photograph) and @lead is :unknown
+    :dated(photograph, taken) => @question == :photograph(photograph)
+      and @lead is :unknown
+      and town.landmarks.has(Landmark { work: photograph.work, opened: taken })
+      and taken < @earliest
+    :named(ours) => ours.firm == shop.firm
+      and shop.stay_in(ours.last_seen)?.address == ours.address
+      and ours.last_seen < @earliest
+      and match @question {
+        :sighting(seen) => ours == seen
+        :photograph(photograph) =>
+          town.landmarks.has(Landmark { work: photograph.work, opened: ours.last_seen })
+      }
+  }
+}
+
+pub fn Findings.new(question: Question) -> Findings {
+  match question {
+    :sighting(seen) => Findings { question, progress: :named(seen), earliest: seen.last_seen + 1 }
+    :photograph(photograph) => Findings { question, progress: :undated(photograph), earliest: 0 }
+  }
+}
+
+// Returns the week of the sighting or the photograph.
+pub fn Findings.date(self) -> Issue? {
+  match @progress {
+    :undated(_) => none
+    :dated(_, taken) => taken
+    :named(ours) => ours.last_seen
+  }
+}
+
+pub fn Findings.firm(self) -> read Firm? {
+  if @progress is :named(ours) { ours.firm } else { none }
 }
 
 pub fn Findings.issues_left(self) -> Int { @latest - @earliest + 1 }
@@ -48,21 +82,21 @@ pub fn Findings.issues_left(self) -> Int { @latest - @earliest + 1 }
 // Returns what's known once this notice has been seen in this issue.
 pub fn Findings.with_notice(self, notice: Notice, issue: Issue) -> Findings {
   :about(firm, item) = notice else return self
-  if firm == @question.firm {
-    @with_own_news(item, issue)
-  } else {
-    @with_other_news(firm, item, issue)
+  match @progress {
+    :undated(_) | :dated(_, _) => self
+    :named(ours) if firm == ours.firm => @with_own_news(ours, item, issue)
+    :named(_) => @with_other_news(firm, item, issue)
   }
 }
 
-fn Findings.with_own_news(self, item: News, issue: Issue) -> Findings {
+fn Findings.with_own_news(self, ours: Sighting, item: News, issue: Issue) -> Findings {
   match item {
     :advertisement(address, _, _)
         | :opening(address)
         | :anniversary(address, _)
         | :removal(_, address)
         | :to_let(_, some(address)) => {
-      is_somewhere_new = address != @question.address and issue > @question.last_seen
+      is_somewhere_new = address != ours.address and issue > ours.last_seen
       has_moved = tells_of_a_move(item) or is_somewhere_new
       last_address = if has_moved { some(address) } else { @last_address }
       Findings { ..@not_before(issue + 1), last_address }
@@ -103,7 +137,7 @@ fn Findings.with_other_news(self, other: Firm, item: News, issue: Issue) -> Find
 }
 
 fn Findings.is_in_our_place(self, other: Firm, address: Address?) -> Bool {
-  other.trade == @question.firm.trade or (address is not none and address == @last_address)
+  other.trade == @firm()?.trade or (address is not none and address == @last_address)
 }
 
 // Returns where the news places its shop, and the latest week in which that shop can have arrived.
@@ -141,6 +175,13 @@ fn departure(item: News, issue: Issue) -> Departure? {
 
 // Returns what's known once the headline of this landmark's opening has been seen.
 pub fn Findings.with_headline(self, landmark: Landmark) -> Findings {
+  if @progress is :undated(photograph) and photograph.work == landmark.work {
+    return Findings {
+      ..@not_before(landmark.opened + 1),
+      progress: :dated(photograph, landmark.opened),
+    }
+  }
+
   :open(work, years_after) = @lead else return self
   if work != landmark.work { return self }
 
@@ -156,8 +197,8 @@ fn Findings.not_after(self, week: Int) -> Findings {
   Findings { ..self, latest: min(@latest, week) }
 }
 
-pub proof fn the_patron_is_right(question: Sighting, town: Town, shop: Shop) {
-  require is_about(question, shop)
+pub proof fn the_patron_is_right(question: Question, town: Town, shop: Shop) {
+  require question.is_about(town, shop)
   claim Findings.new(question).are_right(town, shop)
 }
 

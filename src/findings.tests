@@ -1,6 +1,8 @@
 import ./reel { Reel }
 import ./wording
-import ./sample { bakery, bakery_question, bridge, hat_shop, laundry, mill_street, river_road }
+import ./sample {
+  bakery, bakery_photograph, bakery_question, bridge, hat_shop, laundry, mill_street, river_road,
+}
 
 const start = Findings.new(bakery_question)
 const moved = start.with_notice(:about(bakery.firm, :removal(mill_street, river_road)), 502)
@@ -100,7 +102,7 @@ test "every paragraph about a newcomer points back" {
   town = reel.town
   var tried = 0
   for case in reel.cases {
-    ours = town.shop_of(case.question.firm) else panic("there's no such shop")
+    ours = case.question.shop_in(town)
     move = ours.move else panic("a shop that's asked about has moved")
     known = Findings.new(case.question)
       .with_notice(:about(ours.firm, :removal(ours.first_address, move.to)), move.week)
@@ -125,7 +127,7 @@ test "every paragraph about a newcomer points back" {
 }
 
 const seen_after_the_move =
-  Findings.new(Sighting { firm: bakery.firm, address: river_road, last_seen: 960 })
+  Findings.new(:sighting(Sighting { firm: bakery.firm, address: river_road, last_seen: 960 }))
 
 test "the address where it was seen is its last, once a paragraph says that it moved there" {
   (item, issue): (News, Issue) = each(
@@ -145,4 +147,15 @@ test "neither an earlier address nor an anniversary where it was seen gives its 
   expect known.with_notice(:about(bakery.firm, :anniversary(river_road, 9)), 970).last_address
     is none
   expect known.with_notice(:about(laundry.firm, :opening(river_road)), 1030) == known
+}
+
+const undated = Findings.new(bakery_photograph)
+const dated_photograph = undated.with_headline(bridge)
+
+test "a photograph is dated by its own opening, and the span begins the week after" {
+  expect undated.span() == (0, 2086) and undated.date() is none
+  expect undated.with_headline(Landmark { work: :bandstand, opened: 60 }) == undated
+  expect dated_photograph.span() == (961, 2086) and dated_photograph.date() == 960
+  expect dated_photograph.firm() is none
+    and dated_photograph.with_headline(bridge) == dated_photograph
 }

@@ -4,8 +4,8 @@ import ./calendar { Issue, Week, long_date, month_and_year, year_of }
 import ./findings { Findings }
 import ./news { News }
 import ./paper { Notice }
-import ./questions { Sighting }
-import ./town { Shop, Town }
+import ./questions { Photograph, Question, Sighting }
+import ./town { Firm, Shop, Town }
 import ./wording
 
 // There's one for each of a reel's cases, in order.
@@ -16,8 +16,15 @@ pub table Patron | day: Str    | title: Str {
 }
 
 // Returns what the patron says on coming to the desk, a paragraph at a time.
-pub fn Patron.request(self, question: Sighting) -> List<Text> {
-  firm = question.firm
+pub fn Patron.request(self, question: Question) -> List<Text> {
+  match question {
+    :sighting(seen) => @tell_of_sighting(seen)
+    :photograph(photograph) => tell_of_photograph(photograph)
+  }
+}
+
+fn Patron.tell_of_sighting(self, seen: Sighting) -> List<Text> {
+  firm = seen.firm
   (relative, keepsake) = match self {
     :ellery => ("great-uncle", "this receipt for a birthday cake")
     :okafor => ("mother's cousin", "this page from a wall calendar")
@@ -26,19 +33,47 @@ pub fn Patron.request(self, question: Sighting) -> List<Text> {
   }
 
   [
-    "My {relative}, {firm.owner()}, kept the {firm.trade.noun} here. The town never had two at once. All I have is {keepsake}: {firm.name()}, {question.address}, {month_and_year(question.last_seen)}.",
+    "My {relative}, {firm.owner()}, kept the {firm.trade.noun} here. The town never had two at once. All I have is {keepsake}: {firm.name()}, {seen.address}, {month_and_year(seen.last_seen)}.",
     "I know that it moved once, though not where to, and that it was gone by 1960. Nobody would ever tell me why. Can you find out what became of it?",
   ]
 }
 
-pub fn first_remark(question: Sighting) -> Text {
-  "It was in business in {month_and_year(question.last_seen)}, so wind on some years and try the advertisements. Do show me whatever you find."
+fn tell_of_photograph(photograph: Photograph) -> List<Text> {
+  [
+    "This is a cousin of ours, whom we know only as Pip, in the doorway of a shop. The back says ‘{caption(photograph)}’. I don't know its name or its trade, only that it was gone by 1960.",
+    "It may have moved once, before the photograph or after, or never at all. The town never had two of a trade at once. Can you find out what became of it?",
+  ]
+}
+
+// Returns what's written on the back.
+pub fn caption(photograph: Photograph) -> Text {
+  "{photograph.address}, the day the {photograph.work.title} opened"
+}
+
+// Returns what she calls the shop, which is by its address until it has a name.
+pub fn subject(known: Findings) -> Text {
+  match known.progress {
+    :undated(photograph) | :dated(photograph, _) => "the shop at {photograph.address}"
+    :named(ours) => ours.firm.name()
+  }
+}
+
+pub fn first_remark(question: Question) -> Text {
+  match question {
+    :sighting(seen) => "It was in business in {month_and_year(seen.last_seen)}, so wind on some years and try the advertisements. Do show me whatever you find."
+    :photograph(photograph) => request_for_date(photograph)
+  }
+}
+
+fn request_for_date(photograph: Photograph) -> Text {
+  "First we need the photograph's date. Find the headline of the day the {photograph.work.title} opened."
 }
 
 // Whether these words about an issue end in advice that takes a player toward the closing.
 pub spec fn points_the_right_way(words: Str, issue: Issue, closed: Week) -> Bool {
   (words.ends_with("Look later.") and issue < closed)
     or (words.ends_with("Look a little later.") and issue < closed <= issue + 13)
+    or (words.ends_with("Look in that issue or later.") and issue < closed)
     or (words.ends_with("Look earlier.") and closed < issue)
     or (words.ends_with("Look a little earlier.") and issue - 104 <= closed < issue)
     or (words.ends_with("Look here or earlier.") and closed <= issue)
@@ -52,8 +87,9 @@ pub spec fn points_the_right_way(words: Str, issue: Issue, closed: Week) -> Bool
 pub spec fn fits(clue: Clue, closed: Week) -> Bool {
   known = clue.findings
   match clue.evidence {
+    :headline(_) if known.progress is :dated(_, _) => clue.issue < closed
     :headline(_) => year_of(known.earliest) == year_of(closed)
-    :notice(:about(firm, item)) if firm == known.question.firm => match item {
+    :notice(:about(firm, item)) if firm == known.firm() => match item {
       :portent(_) => clue.issue < closed <= clue.issue + 13
       :farewell(_) => closed == clue.issue
       :thanks(_) => closed == known.earliest
@@ -74,14 +110,11 @@ pub fn deduction(clue: Clue) -> Text {
 
   known = clue.findings
   match clue.evidence {
+    :headline(_) if known.progress is :dated(photograph, _) => "That dates the photograph. Now find a notice that puts a shop at {photograph.address} that week. Look in that issue or later."
     :headline(landmark) => "The {landmark.work.title} opened in {year_of(landmark.opened)}, so the year to search is {year_of(known.earliest)}."
-    :notice(:about(firm, item)) if firm == known.question.firm => from_own_news(item, known)
+    :notice(:about(firm, item)) if firm == known.firm() => from_own_news(item, known)
     :notice(:about(firm, _)) => {
-      what = if firm.trade == known.question.firm.trade {
-        "its customers"
-      } else {
-        "its last address"
-      }
+      what = if firm.trade == known.firm()?.trade { "its customers" } else { "its last address" }
 
       // A newcomer can arrive in the very week of the closing.
       advice = if known.latest < clue.issue { "Look earlier." } else { "Look here or earlier." }
@@ -114,15 +147,24 @@ fn from_own_news(item: News, known: Findings) -> Text {
 
 // Says why a paragraph is no help.
 pub fn dismissal(notice: Notice, issue: Issue, known: Findings) -> Text {
-  shop = known.question.firm.trade.noun
+  match known.progress {
+    :undated(photograph) => "I can make nothing of that yet. {request_for_date(photograph)}"
+    :dated(photograph, taken) =>
+      "We need the shop that was at {photograph.address} on {long_date(taken)}."
+    :named(ours) => why_no_closer(notice, issue, known, ours)
+  }
+}
+
+fn why_no_closer(notice: Notice, issue: Issue, known: Findings, ours: Sighting) -> Text {
+  shop = ours.firm.trade.noun
   :about(firm, item) = notice else return "How nice. But what has it to do with the {shop}?"
   address = findings.tenancy(item, issue).map(((place, _)) => place)
 
-  if firm == known.question.firm {
+  if firm == ours.firm {
     "That's our {shop}, but it gets us no closer than we were."
-  } else if firm.trade == known.question.firm.trade {
+  } else if firm.trade == ours.firm.trade {
     "That {shop} was before or after ours, but it gets us no closer than we were."
-  } else if address == known.question.address {
+  } else if address == ours.address {
     "That's the old address. But the {shop} moved, you know, so a stranger there proves nothing."
   } else if address is not none and address == known.last_address {
     "That's the right address, but it gets us no closer than we were."
@@ -138,9 +180,10 @@ pub proof fn every_clue_fits(clue: Clue, known: Findings, town: Town, shop: Shop
 
 // News of her own shop leaves no week open that her advice about it would rule out. So if she says
 // that it gets us no closer, she has no advice to add.
-pub proof fn no_advice_is_lost(known: Findings, item: News, issue: Issue, week: Week) {
+pub proof fn no_advice_is_lost(known: Findings, firm: Firm, item: News, issue: Issue, week: Week) {
+  require known.firm() == firm
   claim {
-    notice: Notice = :about(known.question.firm, item)
+    notice: Notice = :about(firm, item)
     learned = known.with_notice(notice, issue)
     if learned.earliest <= week <= learned.latest {
       fits(Clue { issue, evidence: :notice(notice), findings: learned }, week)

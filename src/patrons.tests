@@ -2,7 +2,9 @@ import ./afternoon { Evidence }
 import ./calendar { last_issue }
 import ./paper { Page }
 import ./reel { Case, Reel }
-import ./sample { bakery, bakery_question, bridge, hat_shop, laundry, mill_street, river_road }
+import ./sample {
+  bakery, bakery_photograph, bakery_question, bridge, hat_shop, laundry, mill_street, river_road,
+}
 import ./trail
 import ./town { Firm }
 
@@ -119,7 +121,7 @@ fn wrong_words(reel: Reel) -> List<Text> {
 
   var wrong = List<Text>()
   for case in reel.cases {
-    shop = town.shop_of(case.question.firm) else panic("there's no such shop")
+    shop = case.question.shop_in(town)
     var said = Set<(Issue, Text)>()
     for known in states_of_knowledge(town, case, shop) {
       for (issue, seen) in evidence {
@@ -148,7 +150,7 @@ fn wrong_words(reel: Reel) -> List<Text> {
 
 test "on reels 106 and 295, a rival opens in the very issue that has an answer" {
   reel = Reel.new(each(106, 295))
-  asked = reel.cases.filter_map(case => reel.town.shop_of(case.question.firm))
+  asked = reel.cases.map(case => case.question.shop_in(reel.town))
   expect asked.any(
     shop => reel.town.shops.any(
       rival => rival.firm.trade == shop.firm.trade and rival.opened == shop.closed
@@ -164,7 +166,7 @@ test "no paragraph on a reel makes her send the player the wrong way" {
 test "a paragraph that's no help gets no directions" {
   reel = Reel.new(1)
   case = reel.cases[0]
-  shop = reel.town.shop_of(case.question.firm) else panic("there's no such shop")
+  shop = case.question.shop_in(reel.town)
   var said = Set<Text>()
   for known in states_of_knowledge(reel.town, case, shop)[..2] {
     for issue in 0..=last_issue {
@@ -179,4 +181,19 @@ test "a paragraph that's no help gets no directions" {
   for words in said {
     expect not ["Look", "Try", "Find", "earlier", "later"].any(word => words.contains(word))
   }
+}
+
+test "with a photograph, she asks first for its date and then for its shop" {
+  undated = Findings.new(bakery_photograph)
+  request =
+    "First we need the photograph's date. Find the headline of the day the iron bridge opened."
+  expect first_remark(bakery_photograph) == request
+  expect dismissal(:about(bakery.firm, :thanks(4)), 1004, undated)
+    == "I can make nothing of that yet. {request}"
+  expect deduction(Clue {
+    issue: 960,
+    evidence: :headline(bridge),
+    findings: undated.with_headline(bridge),
+  })
+    == "That dates the photograph. Now find a notice that puts a shop at 8 River Road that week. Look in that issue or later."
 }

@@ -72,9 +72,11 @@ fn Reader.next_issue(self, known: Findings) -> Issue {
 }
 
 fn best_clue(seen: Afternoon, notices: [Notice]) -> Size? {
-  if notices.find_where(notice => seen.is_answer(notice)) is some(index) { return index }
-
   known = seen.findings
+  answer =
+    notices.find_where(notice => notice is :about(firm, :farewell(_)) and firm == known.firm())
+  if answer is not none { return answer }
+
   outcomes = notices.map(notice => known.with_notice(notice, seen.issue))
   best = try outcomes.find_min_by(outcome => (outcome.issues_left(), outcome == known))
   if outcomes[best] == known { none } else { best }

@@ -2,9 +2,8 @@
 import random { Rng }
 import ./calendar { last_issue }
 import ./afternoon { Action }
-import ./findings
 import ./history
-import ./questions { Sighting }
+import ./questions { Question, Sighting }
 import ./town { Shop, Town }
 import ./trail
 
@@ -19,21 +18,24 @@ const fewest_clues = 5
 const least_time_before_move = 52
 const least_time_after_closing = 156
 
-pub data Case { question: Sighting, time_allowed: Duration, trail: List<Action> }
+pub data Case { question: Question, time_allowed: Duration, trail: List<Action> }
 
 // Whether the trail reaches the answer with a quarter of the time to spare.
 pub spec fn Case.is_solvable(self, town: Town) -> Bool {
   trail.follow(town, @question, @time_allowed * 3 / 4, @trail).outcome == :answered
 }
 
-// Whether all that the patron says of her shop is so, including that it moved after her date.
-pub spec fn is_told_truly(question: Sighting, shop: Shop) -> Bool {
-  findings.is_about(question, shop) and shop.move is some(move) and question.last_seen < move.week
+// Whether all that the patron says of her shop is so, including that it moved after a sighting.
+pub spec fn is_told_truly(question: Question, town: Town, shop: Shop) -> Bool {
+  question.is_about(town, shop) and match question {
+    :sighting(seen) => shop.move is some(move) and seen.last_seen < move.week
+    :photograph(_) => true
+  }
 }
 
 pub type Reel { pub readonly number: u32, pub readonly town: Town, pub readonly cases: List<Case> }
   claim every case in @cases {
-    any shop in @town.shops { is_told_truly(case.question, shop) }
+    any shop in @town.shops { is_told_truly(case.question, @town, shop) }
   }
 
 // Most towns have enough questions with good trails. One that doesn't is passed over.
@@ -49,7 +51,7 @@ pub fn Reel.new(number: u32) -> Reel uses nothing {
 }
 
 spec fn is_fair(case: Case, town: Town) -> Bool {
-  case.is_solvable(town) and any shop in town.shops { is_told_truly(case.question, shop) }
+  case.is_solvable(town) and any shop in town.shops { is_told_truly(case.question, town, shop) }
 }
 
 fn choose_cases(edit rng: Rng, town: Town) -> List<Case>? {
@@ -95,18 +97,18 @@ fn suits(shop: Shop, earlier: [Shop]) -> Bool {
 
 fn make_case(edit rng: Rng, town: Town, shop: Shop, time_allowed: Duration) -> Case? {
   claim if result is some(case) {
-    case.is_solvable(town) and is_told_truly(case.question, shop)
+    case.is_solvable(town) and is_told_truly(case.question, town, shop)
   }
 
   move = try shop.move
   (first, last) = (max(shop.opened, 0), move.week - least_time_before_move)
   if first > last or shop.closed > last_issue - least_time_after_closing { return none }
 
-  question = Sighting {
+  question = Question.sighting(Sighting {
     firm: shop.firm,
     address: shop.first_address,
     last_seen: rng.between(first, last),
-  }
+  })
 
   actions = try trail.find(town, question, time_allowed)
   played = trail.follow(town, question, time_allowed * 3 / 4, actions)

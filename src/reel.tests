@@ -1,12 +1,14 @@
 test "every question on a reel can be answered in its time" (number: u32) {
   reel = Reel.new(number)
   expect reel.cases.map(case => case.time_allowed) == [4h, 3h, 150m]
-  expect reel.cases[0].question.firm.trade == :baker and reel.cases[0].question.firm.gender == :man
-  expect Set.of(reel.cases.map(case => case.question.firm)).size == 3
+  firms = reel.cases.map(case => case.question.shop_in(reel.town).firm)
+  expect firms[0].trade == :baker and firms[0].gender == :man
+  expect Set.of(firms).size == 3
 
   for case in reel.cases {
-    shop = reel.town.shop_of(case.question.firm) else panic("there's no such shop")
-    expect shop.stay_in(case.question.last_seen)?.address == case.question.address
+    shop = case.question.shop_in(reel.town)
+    :sighting(seen) = case.question else panic("it isn't a sighting")
+    expect shop.stay_in(seen.last_seen)?.address == seen.address
     expect shop.move is not none
 
     expect trail.find(reel.town, case.question, case.time_allowed) == case.trail

@@ -1,5 +1,5 @@
 // A town that's small enough to reason about by hand, for the other tests.
-import ./questions { Sighting }
+import ./questions { Photograph, Question, Sighting }
 import ./town { Address, Firm, Landmark, Move, Shop, Town }
 
 pub const mill_street = Address { number: 14, street: "Mill Street" }
@@ -43,4 +43,9 @@ pub const millbrook = Town {
   landmarks: [Landmark { work: :bandstand, opened: 60 }, bridge],
 }
 
-pub const bakery_question = Sighting { firm: bakery.firm, address: mill_street, last_seen: 200 }
+pub const bakery_sighting = Sighting { firm: bakery.firm, address: mill_street, last_seen: 200 }
+pub const bakery_question = Question.sighting(bakery_sighting)
+
+// It shows the bakery after its move, in week 960.
+pub const bakery_photograph =
+  Question.photograph(Photograph { address: river_road, work: :iron_bridge })

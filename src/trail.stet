@@ -1,12 +1,12 @@
 // Finds a trail of clues, by turning the pages for a reader that can't see the town.
 import ./afternoon { Action, Afternoon }
-import ./questions { Sighting }
+import ./questions { Question }
 import ./reader { Reader }
 import ./town { Town }
 
 pub fn follow(
   town: Town,
-  question: Sighting,
+  question: Question,
   time_allowed: Duration,
   trail: [Action],
 ) -> Afternoon {
@@ -16,7 +16,7 @@ pub fn follow(
 }
 
 // Returns the reader's actions, or none if the time runs out first.
-pub fn find(town: Town, question: Sighting, time_allowed: Duration) -> List<Action>? {
+pub fn find(town: Town, question: Question, time_allowed: Duration) -> List<Action>? {
   // The reader is shown no paragraph but those of the page that's open.
   claim before Reader.next_action(_, seen, notices) { notices == seen.notices(town) }
 

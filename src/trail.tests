@@ -1,4 +1,7 @@
-import ./sample { bakery, bakery_question, bridge, hat_shop, millbrook, river_road }
+import ./questions { Sighting }
+import ./sample {
+  bakery, bakery_question, bakery_sighting, bridge, hat_shop, millbrook, river_road,
+}
 import ./town { Landmark, Move, Shop }
 
 test "a trail closes in on the answer, clue by clue" {
@@ -21,7 +24,7 @@ test "a lead can be followed to a headline that's already in view" {
   }
 
   // The first issue to be tried is 1044, halfway along the reel.
-  expect find(close_town, Sighting { ..bakery_question, last_seen: 1 }, 24h) is not none
+  expect find(close_town, :sighting(Sighting { ..bakery_sighting, last_seen: 1 }), 24h) is not none
 }
 
 // Expects the two searches to be the same for as long as the towns look the same, and returns the

@@ -9,6 +9,7 @@ import ./clock
 import ./film
 import ./front_page
 import ./paper { Page }
+import ./patrons
 import ./styles
 import ./wording { Paragraph }
 
@@ -74,7 +75,7 @@ fn title_bar(state: App) {
   left = state.afternoon.time_left
   ui.row(style: styles.bar, () => {
     ui.label(
-      " What became of {state.case().question.firm.name()}?",
+      " What became of {patrons.subject(state.afternoon.findings)}?",
       style: styles.bar,
       width: :fill,
     )

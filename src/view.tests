@@ -96,7 +96,7 @@ fn prose(screen: Str) -> Text { screen.replace("┃", "").words().list().join(" 
 
 test "the first patron asks about her great-uncle's bakery" {
   var player = Player.at_the_desk(1)
-  question = player.state.case().question
+  :sighting(question) = copy player.state.case().question else panic("it isn't a sighting")
   screen = prose(player.look())
   expect screen.contains("My great-uncle, {question.firm.owner()}, kept the bakery")
   expect screen.contains("{question.address}, {calendar.month_and_year(question.last_seen)}")
@@ -147,9 +147,9 @@ test "along a trail, the screen has the right issue, the right page and all of t
 
 test "the gauge and the notebook close in on the answer, and never leave it out" {
   var player = Player.new(u32(each(1, 2, 106)))
-  shop = player.state.reel.town.shop_of(player.state.case().question.firm)
-    else panic("there's no such shop")
+  shop = player.state.case().question.shop_in(player.state.reel.town)
   closed = shop.closed
+  :sighting(seen) = copy player.state.case().question else panic("it isn't a sighting")
   for action in copy player.state.case().trail {
     screen = player.press(keys_for(action))
     if player.state.screen != :reader { break }
@@ -161,7 +161,7 @@ test "the gauge and the notebook close in on the answer, and never leave it out"
     expect gauge.count(mark => mark == '━') <= 80 * known.issues_left() / 2087 + 2
 
     span = "Closed {calendar.long_date(known.earliest)} to {calendar.long_date(known.latest)}"
-    was_at = "Was at {shop.first_address}, in {calendar.month_and_year(known.question.last_seen)}"
+    was_at = "Was at {shop.first_address}, in {calendar.month_and_year(seen.last_seen)}"
     moved_to = if known.last_address is none { "?" } else { shop.last_stay().address.text() }
     expect prose(player.press("n")).contains("{was_at} Moved to {moved_to} {span}")
     _ = player.press(" ")
@@ -286,7 +286,7 @@ fn marked_words(screen: Str) -> Text {
 test "each paragraph can be read in full, and Enter shows the one that's marked" {
   var player = Player.new(u32(each(1..4)))
   town = copy player.state.reel.town
-  shop = copy town.shop_of(player.state.case().question.firm) else panic("there's no such shop")
+  shop = player.state.case().question.shop_in(town)
   page = each(Page.all)
   _ = player.press(
     keys_for(:wind(shop.closed - player.state.afternoon.issue)) + keys_for(:zoom_in(page))
@@ -308,8 +308,7 @@ test "a player who finds nothing is told each shop's own story, and gets no cred
   var player = Player.at_the_desk(1)
   for _ in 0..3 {
     screen = prose(player.press(" " + "at".repeat(25)))
-    shop = player.state.reel.town.shop_of(player.state.case().question.firm)
-      else panic("there's no such shop")
+    shop = player.state.case().question.shop_in(player.state.reel.town)
     expect screen.contains(
       "{calendar.long_date(shop.closed)} {stories.of(shop.firm, shop.fate).farewell}"
     )
