@@ -28,11 +28,11 @@ pub type Outcome = searching | answered | out_of_time
 pub type Evidence = notice(Notice) | headline(Landmark)
 
 // Something that told the patron more than she knew, and what she knew afterward.
-pub data Clue { issue: Issue, evidence: Evidence, findings: Findings }
+pub data Clue { issue: Issue, evidence: Evidence, findings: Findings, names_the_shop: Bool = false }
 
 // Whether the clue is printed in this town's paper, and adds just what it says to what was known.
 pub spec fn Clue.follows_from(self, known: Findings, town: Town) -> Bool {
-  @findings != known and match @evidence {
+  @findings != known and @names_the_shop == (@findings.firm() != known.firm()) and match @evidence {
     :notice(notice) =>
       paper.agrees(notice, town, @issue) and @findings == known.with_notice(notice, @issue)
     :headline(landmark) => town.landmarks.has(landmark)
@@ -245,10 +245,12 @@ fn Afternoon.show(edit self, town: Town, notice: Notice) {
   is_answer = notice is :about(firm, :farewell(_)) and @findings.question.asks_after(town, firm)
   if is_answer { @outcome = :answered } else if not @spend(time_to_show) { return }
 
+  learned = @findings.with_notice(notice, @issue)
   @learn(Clue {
     issue: @issue,
     evidence: :notice(notice),
-    findings: @findings.with_notice(notice, @issue),
+    names_the_shop: learned.firm() != @findings.firm(),
+    findings: learned,
   })
 }
 

@@ -106,3 +106,16 @@ test "the report of the photographed shop's closing wins, even before dating or 
   afternoon.show_where(is_farewell)
   expect afternoon.outcome == :answered and afternoon.time_left == time_left
 }
+
+fn is_bakery_news(notice: Notice) -> Bool { notice is :about(firm, _) and firm == bakery.firm }
+
+test "only the first paragraph that places the shop is written down as naming it" {
+  var afternoon = Afternoon.new(bakery_photograph, 4h), issue = 960
+  while afternoon.clues.size < 3 {
+    afternoon.open(issue, :advertisements)
+    if afternoon.notices(millbrook).any(is_bakery_news) { afternoon.show_where(is_bakery_news) }
+    issue += 1
+  }
+
+  expect afternoon.clues.map(clue => clue.names_the_shop) == [false, true, false]
+}

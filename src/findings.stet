@@ -83,10 +83,23 @@ pub fn Findings.issues_left(self) -> Int { @latest - @earliest + 1 }
 pub fn Findings.with_notice(self, notice: Notice, issue: Issue) -> Findings {
   :about(firm, item) = notice else return self
   match @progress {
+    :dated(photograph, taken) if places_shop(item, issue, photograph.address, taken) => {
+      ours = Sighting { firm, address: photograph.address, last_seen: taken }
+      Findings { ..self, progress: :named(ours) }.with_own_news(ours, item, issue)
+    }
     :undated(_) | :dated(_, _) => self
     :named(ours) if firm == ours.firm => @with_own_news(ours, item, issue)
     :named(_) => @with_other_news(firm, item, issue)
   }
+}
+
+// Whether the news in this issue shows that its shop was trading at the address in that week.
+fn places_shop(item: News, issue: Issue, address: Address, week: Issue) -> Bool {
+  if trading_address(item, issue) != address or issue < week { return false }
+
+  issue == week
+    or (item is :advertisement(_, since, _) and since < year_of(week))
+    or (item is :anniversary(_, years) and issue - weeks_in(years) <= week)
 }
 
 fn Findings.with_own_news(self, ours: Sighting, item: News, issue: Issue) -> Findings {
@@ -140,8 +153,12 @@ fn Findings.is_in_our_place(self, other: Firm, address: Address?) -> Bool {
   other.trade == @firm()?.trade or (address is not none and address == @last_address)
 }
 
+pub fn trading_address(item: News, issue: Issue) -> Address? {
+  tenancy(item, issue).map(((address, _)) => address)
+}
+
 // Returns where the news places its shop, and the latest week in which that shop can have arrived.
-pub fn tenancy(item: News, issue: Issue) -> (Address, Int)? {
+fn tenancy(item: News, issue: Issue) -> (Address, Int)? {
   match item {
     :advertisement(address, since, _) => (address, min(issue, last_week_of(since)))
     :anniversary(address, years) => (address, issue - weeks_in(years))

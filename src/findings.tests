@@ -159,3 +159,44 @@ test "a photograph is dated by its own opening, and the span begins the week aft
   expect dated_photograph.firm() is none
     and dated_photograph.with_headline(bridge) == dated_photograph
 }
+
+test "a shop is named by a paragraph that puts it at the address in the photograph's week" {
+  (item, issue): (News, Issue) = each(
+    (:advertisement(river_road, 1938, none), 960),
+    (:opening(river_road), 960),
+    (:removal(mill_street, river_road), 960),
+    (:to_let(mill_street, river_road), 960),
+    (:anniversary(river_road, 1), 960),
+    (:advertisement(river_road, 1937, none), 961),
+    (:anniversary(river_road, 1), 1013),
+    (:anniversary(river_road, 10), 1482),
+  )
+  named = dated_photograph.with_notice(:about(bakery.firm, item), issue)
+  expect named.firm() == bakery.firm and named.date() == 960 and named.span() == (issue + 1, 2086)
+  expect undated.with_notice(:about(bakery.firm, item), issue) == undated
+}
+
+test "nothing else names it or narrows the span" {
+  (item, issue): (News, Issue) = each(
+    (:advertisement(river_road, 1937, none), 959),
+    (:anniversary(river_road, 1), 959),
+    (:advertisement(river_road, 1938, none), 961),
+    (:opening(river_road), 961),
+    (:removal(mill_street, river_road), 961),
+    (:to_let(mill_street, river_road), 961),
+    (:anniversary(river_road, 1), 1014),
+    (:anniversary(river_road, 10), 1483),
+    (:advertisement(mill_street, 1937, river_road), 960),
+    (:removal(river_road, mill_street), 960),
+    (:to_let(river_road, none), 960),
+    (:portent(:fire), 960),
+  )
+  expect dated_photograph.with_notice(:about(bakery.firm, item), issue) == dated_photograph
+}
+
+test "the photograph's own year isn't early enough, even if it was taken in that year's last week" {
+  week = Issue(last_week_of(1938))
+  known = undated.with_headline(Landmark { ..bridge, opened: week })
+  expect known.with_notice(:about(bakery.firm, :advertisement(river_road, 1938, none)), week + 1)
+    == known
+}

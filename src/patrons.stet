@@ -5,7 +5,7 @@ import ./findings { Findings }
 import ./news { News }
 import ./paper { Notice }
 import ./questions { Photograph, Question, Sighting }
-import ./town { Firm, Shop, Town }
+import ./town { Address, Firm, Shop, Town }
 import ./wording
 
 // There's one for each of a reel's cases, in order.
@@ -112,7 +112,15 @@ pub fn deduction(clue: Clue) -> Text {
   match clue.evidence {
     :headline(_) if known.progress is :dated(photograph, _) => "That dates the photograph. Now find a notice that puts a shop at {photograph.address} that week. Look in that issue or later."
     :headline(landmark) => "The {landmark.work.title} opened in {year_of(landmark.opened)}, so the year to search is {year_of(known.earliest)}."
-    :notice(:about(firm, item)) if firm == known.firm() => from_own_news(item, known)
+    :notice(:about(firm, item)) if firm == known.firm() => {
+      naming = if clue.names_the_shop {
+        "So it's {firm.name()}! Now to follow that name. "
+      } else {
+        ""
+      }
+
+      "{naming}{from_own_news(item, known)}"
+    }
     :notice(:about(firm, _)) => {
       what = if firm.trade == known.firm()?.trade { "its customers" } else { "its last address" }
 
@@ -149,25 +157,40 @@ fn from_own_news(item: News, known: Findings) -> Text {
 pub fn dismissal(notice: Notice, issue: Issue, known: Findings) -> Text {
   match known.progress {
     :undated(photograph) => "I can make nothing of that yet. {request_for_date(photograph)}"
-    :dated(photograph, taken) =>
-      "We need the shop that was at {photograph.address} on {long_date(taken)}."
+    :dated(photograph, taken) => why_unnamed(notice, issue, photograph.address, taken)
     :named(ours) => why_no_closer(notice, issue, known, ours)
   }
+}
+
+fn why_unnamed(notice: Notice, issue: Issue, address: Address, taken: Issue) -> Text {
+  is_there = notice is :about(_, item) and findings.trading_address(item, issue) == address
+  reason = if not is_there {
+    "That has no shop trading at our address."
+  } else if issue < taken {
+    "That shop was there before the photograph, but it may have left."
+  } else {
+    "That shop was there after the photograph, but it may have come since."
+  }
+
+  "{reason} Who was at {address} on {long_date(taken)}?"
 }
 
 fn why_no_closer(notice: Notice, issue: Issue, known: Findings, ours: Sighting) -> Text {
   shop = ours.firm.trade.noun
   :about(firm, item) = notice else return "How nice. But what has it to do with the {shop}?"
-  address = findings.tenancy(item, issue).map(((place, _)) => place)
+  address = findings.trading_address(item, issue)
+  knows_that_it_moved = known.question is :sighting(_) or known.last_address is not none
 
   if firm == ours.firm {
     "That's our {shop}, but it gets us no closer than we were."
   } else if firm.trade == ours.firm.trade {
     "That {shop} was before or after ours, but it gets us no closer than we were."
-  } else if address == ours.address {
-    "That's the old address. But the {shop} moved, you know, so a stranger there proves nothing."
   } else if address is not none and address == known.last_address {
     "That's the right address, but it gets us no closer than we were."
+  } else if address == ours.address and knows_that_it_moved {
+    "That's the old address. But the {shop} moved, you know, so a stranger there proves nothing."
+  } else if address == ours.address {
+    "That's the photograph's address. But the {shop} may have moved, so a stranger there proves nothing."
   } else {
     "I can't see what {firm.name()} tells us about the {shop}."
   }

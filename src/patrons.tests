@@ -197,3 +197,31 @@ test "with a photograph, she asks first for its date and then for its shop" {
   })
     == "That dates the photograph. Now find a notice that puts a shop at 8 River Road that week. Look in that issue or later."
 }
+
+const dated_photograph = Findings.new(bakery_photograph).with_headline(bridge)
+
+test "she says why a paragraph doesn't name the shop, in the same words for any shop" {
+  (item, issue, reason): (News, Issue, Str) = each(
+    (:opening(river_road), 959, "That shop was there before the photograph, but it may have left."),
+    (
+      :opening(river_road),
+      961,
+      "That shop was there after the photograph, but it may have come since.",
+    ),
+    (:to_let(river_road, none), 1020, "That has no shop trading at our address."),
+  )
+  expect dismissal(:about(each(bakery, laundry).firm, item), issue, dated_photograph)
+    == "{reason} Who was at 8 River Road on May 27, 1938?"
+}
+
+test "she doesn't say that a photographed shop moved until she knows it" {
+  stranger: Notice = :about(laundry.firm, :opening(river_road))
+  named = dated_photograph.with_notice(:about(bakery.firm, :anniversary(river_road, 9)), 970)
+  expect dismissal(stranger, 1030, named).contains("the bakery may have moved")
+
+  left = named.with_notice(:about(bakery.firm, :anniversary(mill_street, 1)), 1025)
+  expect dismissal(stranger, 1030, left).contains("the bakery moved")
+
+  stayed = named.with_notice(:about(bakery.firm, :removal(mill_street, river_road)), 502)
+  expect dismissal(stranger, 300, stayed).starts_with("That's the right address")
+}
