@@ -16,12 +16,23 @@ type Stage = ready_to_wind | arrived | reading(unread: Page?) | has_shown
 pub type Reader {
   stage: Stage = :ready_to_wind,
   silent_issues: List<Issue> = [],  // those that were read in full and had no clue
+  has_reached_start: Bool = false,  // of the reel, in looking for a photograph's date
 }
 
 pub fn Reader.new() -> Reader { Reader {} }
 
 pub fn Reader.next_action(edit self, seen: Afternoon, notices: [Notice]) -> Action uses nothing {
   match @stage {
+    // The opening could be on either side, so skim back to the start and then forward.
+    :ready_to_wind if seen.findings.progress is :undated(_) => {
+      if seen.issue == 0 { @has_reached_start = true }
+      :wind(if @has_reached_start { afternoon.screenful } else { -afternoon.screenful })
+    }
+    // No earlier issue can name the shop, so try the photograph's own and then each that follows.
+    :ready_to_wind if seen.findings.progress is :dated(_, taken) => {
+      @stage = :arrived
+      :wind(taken + @silent_issues.size - seen.issue)
+    }
     // A memory tells of a work that has already opened, so its headline is further back.
     :ready_to_wind if seen.findings.lead is :open(_, _) => :wind(-afternoon.screenful)
     :ready_to_wind => {

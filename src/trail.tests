@@ -1,6 +1,7 @@
-import ./questions { Sighting }
+import ./questions { Photograph, Sighting }
 import ./sample {
-  bakery, bakery_question, bakery_sighting, bridge, hat_shop, millbrook, river_road,
+  bakery, bakery_photograph, bakery_question, bakery_sighting, bridge, hat_shop, laundry, millbrook,
+  river_road,
 }
 import ./town { Landmark, Move, Shop }
 
@@ -29,10 +30,10 @@ test "a lead can be followed to a headline that's already in view" {
 
 // Expects the two searches to be the same for as long as the towns look the same, and returns the
 // number of actions that took.
-fn actions_in_step(one: Town, other: Town) -> Size {
-  trail = find(one, bakery_question, 24h) else panic("there's no trail")
-  other_trail = find(other, bakery_question, 24h) else panic("there's no other trail")
-  var here = Afternoon.new(bakery_question, 24h), there = Afternoon.new(bakery_question, 24h)
+fn actions_in_step(one: Town, other: Town, question: Question = bakery_question) -> Size {
+  trail = find(one, question, 24h) else panic("there's no trail")
+  other_trail = find(other, question, 24h) else panic("there's no other trail")
+  var here = Afternoon.new(question, 24h), there = Afternoon.new(question, 24h)
   for index, action in trail {
     if here != there or here.notices(one) != there.notices(other) { return index }
     expect other_trail.get(index) == action
@@ -60,4 +61,28 @@ test "nor does it know where a headline is until it has come into view" {
   town = Town { ..millbrook, seed: u64(each(0..10)) }
   moved_bridge = Landmark { ..bridge, opened: each(940, 955, 980) }
   expect actions_in_step(town, Town { ..town, landmarks: [moved_bridge] }) >= 2
+}
+
+test "a photograph's trail dates it, names its shop and then traces that" {
+  // It moved afterward, it had moved already, and it never moved.
+  (shop, taken) = each((bakery, 300), (bakery, 960), (laundry, 1200))
+  town = Town {
+    ..millbrook,
+    seed: u64(each(0..5)),
+    landmarks: [Landmark { ..bridge, opened: taken }],
+  }
+
+  address = shop.stay_in(taken)?.address else panic("it isn't open")
+  question = Question.photograph(Photograph { address, work: bridge.work })
+
+  played = follow(town, question, 4h, find(town, question, 4h) else panic("there's no trail"))
+  expect played.outcome == :answered and played.issue == shop.closed
+  expect played.clues[0].evidence is :headline(_) and played.clues[0].issue == taken
+  expect played.clues[1].names_the_shop and played.clues[1].findings.firm() == shop.firm
+}
+
+test "the search for a photograph's date doesn't know which way it lies" {
+  town = Town { ..millbrook, landmarks: [Landmark { ..bridge, opened: 600 }] }
+  other = Town { ..millbrook, landmarks: [Landmark { ..bridge, opened: 1500 }] }
+  expect actions_in_step(town, other, bakery_photograph) == (1044 - 606).ceil_div(13)
 }
