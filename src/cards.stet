@@ -138,6 +138,7 @@ table reputation(answered: Size) -> Str {
   0    => "You now know a great deal about loose hogs."
   1    => "One family has its story back."
   2    => "Word gets around. Somebody leaves a jar of pickles on your desk."
+  3    => "People have begun to ask for you by name."
   else => "The trustees see no need to pay for an index, as long as they have you."
 }
 

@@ -87,11 +87,14 @@ test "a stranger who has left the last address points back, unless that may have
   expect moved.with_notice(:about(laundry.firm, item), 1500).span() == (503, latest)
 }
 
-// Whether the words tell of a shop that came after ours, to its trade or to its last address.
+// Whether the words tell of a shop that came after ours, to its trade or to its last address. No
+// paragraph can say that a shop never moved, so such a shop's address is never known to be its
+// last.
 fn tells_of_a_newcomer(words: Str, other: Shop, ours: Shop) -> Bool {
   address = ours.last_stay().address
   (other.firm.trade == ours.firm.trade and other.opened >= ours.closed)
-    or (" {words}".contains(" {address}")
+    or (ours.move is not none
+      and " {words}".contains(" {address}")
       and [other.first_stay(), other.last_stay()].any(
         stay => stay.address == address and stay.from >= ours.closed
       ))
@@ -103,9 +106,10 @@ test "every paragraph about a newcomer points back" {
   var tried = 0
   for case in reel.cases {
     ours = case.question.shop_in(town)
-    move = ours.move else panic("a shop that's asked about has moved")
-    known = Findings.new(case.question)
-      .with_notice(:about(ours.firm, :removal(ours.first_address, move.to)), move.week)
+    var known = sample.once_named(town, case.question)
+    if ours.move is some(move) {
+      known = known.with_notice(:about(ours.firm, :removal(ours.first_address, move.to)), move.week)
+    }
 
     for issue in Issue(ours.closed)..=last_issue {
       for other in town.shops {

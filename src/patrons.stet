@@ -13,6 +13,7 @@ pub table Patron | day: Str    | title: Str {
   ellery         | "Monday"    | "Mrs. Ellery"
   okafor         | "Tuesday"   | "Miss Okafor"
   winslow        | "Wednesday" | "Dr. Winslow"
+  calloway       | "Thursday"  | "Mrs. Calloway"
 }
 
 // Returns what the patron says on coming to the desk, a paragraph at a time.
@@ -30,6 +31,7 @@ fn Patron.tell_of_sighting(self, seen: Sighting) -> List<Text> {
     :okafor => ("mother's cousin", "this page from a wall calendar")
     :winslow =>
       (if firm.gender is :man { "father's uncle" } else { "father's aunt" }, "this unpaid gas bill")
+    :calloway => panic("she brings the photograph")
   }
 
   [

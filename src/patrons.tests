@@ -48,6 +48,7 @@ test "a rival that may have come this very week doesn't rule this issue out" {
 fn is_good_advice(words: Str, issue: Issue, town: Town, shop: Shop) -> Bool {
   weeks_ahead = shop.closed - issue
   if words.ends_with(". Look later.") { return weeks_ahead > 0 }
+  if words.ends_with(". Look in that issue or later.") { return weeks_ahead > 0 }
   if words.ends_with(". Look a little later.") { return 0 < weeks_ahead <= 13 }
   if words.ends_with(". Look earlier.") { return weeks_ahead < 0 }
   if words.ends_with(". Look a little earlier.") { return -104 <= weeks_ahead < 0 }
@@ -64,11 +65,24 @@ fn is_good_advice(words: Str, issue: Issue, town: Town, shop: Shop) -> Bool {
     })
 }
 
-// Whether what she says of the shops, before the advice, is so.
-fn has_true_reasons(words: Str, issue: Issue, town: Town, shop: Shop) -> Bool {
+// Whether what she says of the shops, before the advice, is so. She may be unaware of a move that
+// came before her photograph.
+fn has_true_reasons(words: Str, issue: Issue, town: Town, shop: Shop, is_unaware: Bool) -> Bool {
+  if words.starts_with("That dates the photograph.") {
+    return town.landmark_in(issue) is not none
+      and shop.stay_in(issue) is some(stay)
+      and words.contains(" at {stay.address} that week.")
+  }
+
+  if words.starts_with("So it's ") {
+    news =
+      words.strip_prefix("So it's {shop.firm.name()}! Now to follow that name. ") else return false
+    return has_true_reasons(news, issue, town, shop, is_unaware)
+  }
+
   if words.starts_with("Still in business") {
     address = shop.stay_in(issue)?.address else return false
-    place = if address == shop.first_address { "at" } else { "but moved to" }
+    place = if address == shop.first_address or is_unaware { "at" } else { "but moved to" }
     return words.contains(", {place} {address}.") or words.contains("something's afoot")
   }
 
@@ -91,17 +105,19 @@ fn has_true_reasons(words: Str, issue: Issue, town: Town, shop: Shop) -> Bool {
 }
 
 // What she might know by the time that she's shown a paragraph: nothing, only the new address, only
-// a memory, or whatever she knows at some point along the trail.
+// the name, only a memory, or whatever she knows at some point along the trail.
 fn states_of_knowledge(town: Town, case: Case, shop: Shop) -> List<Findings> {
-  start = Findings.new(case.question)
-  move = shop.move else panic("a shop that's asked about has moved")
-  var states: List<Findings> = [
-    start,
-    start.with_notice(:about(shop.firm, :removal(shop.first_address, move.to)), move.week),
-  ]
+  var states: List<Findings> = [Findings.new(case.question)]
+  named = sample.once_named(town, case.question)
+  if shop.move is some(move) {
+    states.push(
+      named.with_notice(:about(shop.firm, :removal(shop.first_address, move.to)), move.week)
+    )
+  }
 
+  states.push_unique(named)
   for item in news.about(town, shop, last_issue) {
-    states.push(start.with_notice(:about(shop.firm, item), last_issue))
+    states.push(named.with_notice(:about(shop.firm, item), last_issue))
   }
 
   played = trail.follow(town, case.question, case.time_allowed, case.trail)
@@ -122,7 +138,9 @@ fn wrong_words(reel: Reel) -> List<Text> {
   var wrong = List<Text>()
   for case in reel.cases {
     shop = case.question.shop_in(town)
-    var said = Set<(Issue, Text)>()
+    had_moved =
+      case.question is :photograph(photograph) and photograph.address != shop.first_address
+    var said = Set<(Issue, Text, Bool)>()
     for known in states_of_knowledge(town, case, shop) {
       for (issue, seen) in evidence {
         learned = match seen {
@@ -131,15 +149,17 @@ fn wrong_words(reel: Reel) -> List<Text> {
         }
 
         if learned != known {
-          said.add((issue, deduction(Clue { issue, evidence: seen, findings: learned })))
+          names_the_shop = known.firm() is none and learned.firm() is not none
+          words = deduction(Clue { issue, evidence: seen, findings: learned, names_the_shop })
+          said.add((issue, words, had_moved and learned.last_address is none))
         }
       }
     }
 
     expect said.size > 200
-    for (issue, words) in said {
+    for (issue, words, is_unaware) in said {
       if not (is_good_advice(words, issue, town, shop)
-          and has_true_reasons(words, issue, town, shop)) {
+          and has_true_reasons(words, issue, town, shop, is_unaware)) {
         wrong.push("{long_date(issue)}: {words}")
       }
     }

@@ -3,12 +3,20 @@ import random { Rng }
 import ./calendar { last_issue }
 import ./afternoon { Action }
 import ./history
-import ./questions { Question, Sighting }
+import ./questions { Photograph, Question, Sighting }
 import ./town { Shop, Town }
 import ./trail
 
-// Each patron comes in later than the one before.
-const times_allowed: [Duration; 3] = [4h, 3h, 150m]
+type Keepsake = sighting | photograph
+
+// What each patron brings, and how long she allows. The cases are drawn in this order, so a new one
+// has to go last, or every reel's other questions would change.
+const visits: [(Keepsake, Duration); 4] = [
+  (:sighting, 4h),
+  (:sighting, 3h),
+  (:sighting, 150m),
+  (:photograph, 4h),
+]
 
 // A shorter trail would be luck, and wouldn't show a player how to search.
 const fewest_clues = 5
@@ -40,7 +48,7 @@ pub type Reel { pub readonly number: u32, pub readonly town: Town, pub readonly 
 
 // Most towns have enough questions with good trails. One that doesn't is passed over.
 pub fn Reel.new(number: u32) -> Reel uses nothing {
-  claim result.cases.size == 3
+  claim result.cases.size == 4
   claim every case in result.cases { is_fair(case, result.town) }
 
   var rng = random.new(number)
@@ -56,12 +64,12 @@ spec fn is_fair(case: Case, town: Town) -> Bool {
 
 fn choose_cases(edit rng: Rng, town: Town) -> List<Case>? {
   claim if result is some(cases) {
-    cases.size == 3 and every case in cases { is_fair(case, town) }
+    cases.size == 4 and every case in cases { is_fair(case, town) }
   }
 
   var chosen = List<Case>(), subjects = List<Shop>()
-  for time_allowed in times_allowed {
-    (shop, case) = try choose_case(edit rng, town, subjects, time_allowed)
+  for (keepsake, time_allowed) in visits {
+    (shop, case) = try choose_case(edit rng, town, subjects, keepsake, time_allowed)
     subjects.push(shop)
     chosen.push(case)
   }
@@ -73,13 +81,21 @@ fn choose_case(
   edit rng: Rng,
   town: Town,
   earlier: [Shop],
+  keepsake: Keepsake,
   time_allowed: Duration,
 ) -> (Shop, Case)? {
   claim if result is some((_, case)) { is_fair(case, town) }
 
   for shop in rng.sample(town.shops, town.shops.size) {
-    if suits(shop, earlier) and make_case(edit rng, town, shop, time_allowed) is some(case) {
-      return (shop, case)
+    if not suits(shop, earlier) or shop.closed > last_issue - least_time_after_closing { continue }
+
+    questions = match keepsake {
+      :sighting => draw_sightings(edit rng, shop)
+      :photograph => draw_photographs(edit rng, town, shop)
+    }
+
+    for question in questions {
+      if make_case(town, question, time_allowed) is some(case) { return (shop, case) }
     }
   }
 
@@ -95,20 +111,31 @@ fn suits(shop: Shop, earlier: [Shop]) -> Bool {
   earlier.all(other => other.firm.trade != shop.firm.trade and other.fate != shop.fate)
 }
 
-fn make_case(edit rng: Rng, town: Town, shop: Shop, time_allowed: Duration) -> Case? {
-  claim if result is some(case) {
-    case.is_solvable(town) and is_told_truly(case.question, town, shop)
+// Returns one sighting from well before the shop's move, if the reel has such a time.
+fn draw_sightings(edit rng: Rng, shop: Shop) -> List<Question> {
+  move = shop.move else return []
+  (first, last) = (max(shop.opened, 0), move.week - least_time_before_move)
+  if first > last { return [] }
+
+  last_seen = rng.between(first, last)
+  [:sighting(Sighting { firm: shop.firm, address: shop.first_address, last_seen })]
+}
+
+// Returns a photograph from each opening that the shop saw, in a random order.
+fn draw_photographs(edit rng: Rng, town: Town, shop: Shop) -> List<Question> {
+  var questions = List<Question>()
+  for landmark in town.landmarks {
+    if shop.stay_in(landmark.opened) is some(stay) {
+      questions.push(:photograph(Photograph { address: stay.address, work: landmark.work }))
+    }
   }
 
-  move = try shop.move
-  (first, last) = (max(shop.opened, 0), move.week - least_time_before_move)
-  if first > last or shop.closed > last_issue - least_time_after_closing { return none }
+  rng.shuffle(edit questions)
+  questions
+}
 
-  question = Question.sighting(Sighting {
-    firm: shop.firm,
-    address: shop.first_address,
-    last_seen: rng.between(first, last),
-  })
+fn make_case(town: Town, question: Question, time_allowed: Duration) -> Case? {
+  claim if result is some(case) { case.is_solvable(town) and case.question == question }
 
   actions = try trail.find(town, question, time_allowed)
   played = trail.follow(town, question, time_allowed * 3 / 4, actions)

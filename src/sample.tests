@@ -1,4 +1,5 @@
 // A town that's small enough to reason about by hand, for the other tests.
+import ./findings { Findings }
 import ./questions { Photograph, Question, Sighting }
 import ./town { Address, Firm, Landmark, Move, Shop, Town }
 
@@ -49,3 +50,13 @@ pub const bakery_question = Question.sighting(bakery_sighting)
 // It shows the bakery after its move, in week 960.
 pub const bakery_photograph =
   Question.photograph(Photograph { address: river_road, work: :iron_bridge })
+
+// Returns the least that a patron can know once she has her shop's name.
+pub fn once_named(town: Town, question: Question) -> Findings {
+  start = Findings.new(question)
+  :photograph(photograph) = question else return start
+  landmark =
+    town.landmarks.first_where(one => one.work == photograph.work) else panic("it never opened")
+  start.with_headline(landmark)
+    .with_notice(:about(question.shop_in(town).firm, :opening(photograph.address)), landmark.opened)
+}

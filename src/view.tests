@@ -112,15 +112,15 @@ fn keys_for(action: afternoon.Action) -> Text {
   }
 }
 
-test "all three trails can be followed at the keyboard" {
+test "all four trails can be followed at the keyboard" {
   var player = Player.at_the_desk(u32(each(1..3)))
-  for _ in 0..3 {
+  for _ in 0..4 {
     keys = player.state.case().trail.map(action => keys_for(action)).join("")
     expect player.press(" " + keys).contains("to spare")
     _ = player.press(" ")
   }
 
-  expect player.look().contains("You answered 3 of 3")
+  expect player.look().contains("You answered 4 of 4. The trustees")
   _ = player.press(" ")
   expect player.session.has_quit()
 }
@@ -306,7 +306,7 @@ test "each paragraph can be read in full, and Enter shows the one that's marked"
 
 test "a player who finds nothing is told each shop's own story, and gets no credit" {
   var player = Player.at_the_desk(1)
-  for _ in 0..3 {
+  for _ in 0..4 {
     screen = prose(player.press(" " + "at".repeat(25)))
     shop = player.state.case().question.shop_in(player.state.reel.town)
     expect screen.contains(
@@ -315,5 +315,5 @@ test "a player who finds nothing is told each shop's own story, and gets no cred
     _ = player.press(" ")
   }
 
-  expect player.look().contains("You answered 0 of 3") and player.look().count("not found") == 3
+  expect player.look().contains("You answered 0 of 4") and player.look().count("not found") == 4
 }
