@@ -62,7 +62,17 @@ pub fn notebook(state: App) {
 
 fn shop_and_owner(firm: Firm) -> Text { "{firm.name()}, kept by {firm.owner()}" }
 
-pub fn help() {
+// It's all too long for 24 rows, so the part about the photograph comes last until it's needed.
+pub fn help(state: App) {
+  has_photograph = state.case().question is :photograph(_)
+  help_with_keys()
+  if has_photograph { help_with_photograph() }
+  help_with_directions()
+  prices()
+  if not has_photograph { help_with_photograph() }
+}
+
+fn help_with_keys() {
   ui.column(() => {
     heading("Keys")
     entry("↑ ↓  ← →", "Wind a week, or a season. On a page, choose a paragraph.")
@@ -71,7 +81,27 @@ pub fn help() {
     entry("Enter", "Show her the paragraph. The answer wins, and takes no time.")
     entry("n", "Look at your notebook.")
   })
+}
 
+fn help_with_photograph() {
+  ui.column(() => {
+    heading("Thursday's photograph")
+    entry(
+      "Dating it",
+      "Bring the opening's headline into view. Plans come before it, and birthdays after. Until then she forgets all you show her.",
+    )
+    entry(
+      "Naming it",
+      "Then show a shop trading at the address: in that very issue, in a later advertisement “since” a year before the photograph's, or in a later anniversary that counts back to its week or earlier.",
+    )
+    entry(
+      "Tracing it",
+      "It may not have moved. Until you show her where it moved to, a stranger at any address proves nothing.",
+    )
+  })
+}
+
+fn help_with_directions() {
   ui.column(() => {
     heading("Which way?")
     entry("Later", "The shop advertises, moves, or has an anniversary.")
@@ -86,8 +116,6 @@ pub fn help() {
     entry("Careful", "A shop skips many weeks, so silence is only a hint.")
     entry("The gauge", "Its thick part is where the answer can still be.")
   })
-
-  prices()
 }
 
 pub fn verdict(state: App) {
@@ -111,7 +139,9 @@ pub fn verdict(state: App) {
 
   if is_answered {
     ui.text("{state.patron().title} reads it twice. “{story.reaction}”")
-    clue_list("How you found it", state.afternoon.clues)
+
+    // There are none if the answer was shown before the photograph was dated.
+    if not state.afternoon.clues.is_empty() { clue_list("How you found it", state.afternoon.clues) }
   } else {
     clue_list(
       "One way to find it",

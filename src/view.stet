@@ -43,7 +43,7 @@ pub fn show(edit state: App) {
         :reader => reader(edit state)
         :request => card(state.screen, "thread the reel", () => cards.request(state))
         :notebook => card(state.screen, "back", () => cards.notebook(state))
-        :help => card(state.screen, "back", () => cards.help())
+        :help => card(state.screen, "back", () => cards.help(state))
         :verdict => card(state.screen, "go on", () => cards.verdict(state))
         :summary => card(state.screen, "go home", () => cards.summary(state))
       }

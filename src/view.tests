@@ -317,3 +317,38 @@ test "a player who finds nothing is told each shop's own story, and gets no cred
 
   expect player.look().contains("You answered 0 of 4") and player.look().count("not found") == 4
 }
+
+// Begins at Mrs. Calloway's question, having lost the first three afternoons.
+fn Player.on_thursday(take reel: Reel, size: (Int, Int) = (80, 24)) -> Player {
+  var state = App.new(reel)
+  for _ in 0..3 {
+    while state.screen != :verdict {
+      state.act(:zoom_out)
+      state.act(:zoom_in(:town_notes))
+    }
+
+    state.go_on()
+  }
+
+  Player { state, session: ui.Session.new(size) }
+}
+
+test "the help explains dating and naming, and on Thursday that needs no scrolling" {
+  var monday = Player.new(1), thursday = Player.on_thursday(Reel.new(1))
+  expect monday.press("?").contains("Thinking is free.")
+  for screen in [monday.press("\x1b[B".repeat(20)), thursday.press(" ?")] {
+    expect prose(screen).contains("Dating it Bring the opening's headline into view.")
+    expect prose(screen).contains("anniversary that counts back to its week or earlier.")
+  }
+}
+
+test "a win with no clues has no list of them" {
+  var player = Player.on_thursday(Reel.new(1))
+  town = copy player.state.reel.town
+  shop = player.state.case().question.shop_in(town)
+  index = paper.read(town, shop.closed, :town_notes).find(:about(shop.firm, :farewell(shop.fate)))
+    else panic("it isn't reported")
+  player.state.act(:wind(shop.closed - 1044))  // in one go, so as not to stop at the opening
+  screen = player.press(" t{keys_for(:show(index))}")
+  expect screen.contains("to spare") and not screen.contains("How you found it")
+}
