@@ -1,3 +1,5 @@
+import ./town { Address }
+
 test "every question on a reel can be answered in its time" (number: u32) {
   reel = Reel.new(number)
   expect reel.cases.map(case => case.time_allowed) == [4h, 3h, 150m, 4h]
@@ -68,4 +70,12 @@ test "reel 1 keeps its first three questions" {
     "Holub's Hardware, December 1932",
     "Nakamura's Pharmacy, May 1923",
   ]
+}
+
+// Returns reel 1 with another photograph, from the day the high school opened.
+pub fn with_high_school_photograph(number: Int, street: Str) -> Reel {
+  var reel = Reel.new(1)
+  photograph = Photograph { address: Address { number, street }, work: :high_school }
+  reel.cases[3] = Case { question: :photograph(photograph), time_allowed: 4h, trail: [] }
+  reel
 }

@@ -5,9 +5,9 @@ import ./reel { Reel }
 import ./stories
 
 // Runs the view with no terminal.
-type Player { state: App, session: ui.Session }
+pub type Player { pub state: App, session: ui.Session }
 
-fn Player.at_the_desk(number: u32, size: (Int, Int) = (80, 24)) -> Player {
+pub fn Player.at_the_desk(number: u32, size: (Int, Int) = (80, 24)) -> Player {
   Player { state: App.new(Reel.new(number)), session: ui.Session.new(size) }
 }
 
@@ -18,12 +18,12 @@ fn Player.new(number: u32) -> Player {
   player
 }
 
-fn Player.look(edit self) -> Text {
+pub fn Player.look(edit self) -> Text {
   @session.render((edit provider) => with ui.View = edit provider { show(edit @state) }).text()
 }
 
 // Returns the screen once the film has stopped.
-fn Player.press(edit self, keys: Str) -> Text {
+pub fn Player.press(edit self, keys: Str) -> Text {
   @session.send_keys(keys, uses_alt: false)
   var screen = @look()
   while @state.is_film_moving() {
@@ -92,7 +92,7 @@ test "an issue reads the same on a second visit" {
 }
 
 // Joins the screen's lines, so that a test can look for a sentence that was wrapped.
-fn prose(screen: Str) -> Text { screen.replace("┃", "").words().list().join(" ") }
+pub fn prose(screen: Str) -> Text { screen.replace("┃", "").words().list().join(" ") }
 
 test "the first patron asks about her great-uncle's bakery" {
   var player = Player.at_the_desk(1)
@@ -102,7 +102,7 @@ test "the first patron asks about her great-uncle's bakery" {
   expect screen.contains("{question.address}, {calendar.month_and_year(question.last_seen)}")
 }
 
-fn keys_for(action: afternoon.Action) -> Text {
+pub fn keys_for(action: afternoon.Action) -> Text {
   match action {
     :wind(weeks) if weeks < 0 => "[".repeat(-weeks / 52) + "\x1b[A".repeat(-weeks % 52)
     :wind(weeks) => "]".repeat(weeks / 52) + "\x1b[B".repeat(weeks % 52)
@@ -319,7 +319,7 @@ test "a player who finds nothing is told each shop's own story, and gets no cred
 }
 
 // Begins at Mrs. Calloway's question, having lost the first three afternoons.
-fn Player.on_thursday(take reel: Reel, size: (Int, Int) = (80, 24)) -> Player {
+pub fn Player.on_thursday(take reel: Reel, size: (Int, Int) = (80, 24)) -> Player {
   var state = App.new(reel)
   for _ in 0..3 {
     while state.screen != :verdict {

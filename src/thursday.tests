@@ -1,0 +1,192 @@
+// Mrs. Calloway's afternoon, played at the keyboard.
+import ./calendar { Issue, last_issue, long_date }
+import ./paper { Page }
+import ./reel { Reel }
+import ./view { Player, keys_for, prose }
+import ./wording
+
+const left = "\x1b[D"
+const whole_reel = "Closed January 2, 1920 to December 25, 1959 (2,087 issues)"
+const after_the_photograph = "Closed November 11, 1938 to December 25, 1959 (1,103 issues)"
+
+fn with_photograph(number: Int, street: Str) -> Player {
+  var player = Player.on_thursday(reel.with_high_school_photograph(number, street))
+  _ = player.press(" ")
+  player
+}
+
+fn with_dated_photograph(number: Int, street: Str) -> Player {
+  var player = with_photograph(number, street)
+  _ = player.press(left.repeat(5))
+  player
+}
+
+fn Player.notebook(edit self) -> Text {
+  screen = prose(@press("n"))
+  _ = @press(" ")
+  screen
+}
+
+// Shows her the paragraph of that date that has these words, and returns the screen.
+fn Player.show_her(edit self, date: Str, words: Str) -> Text {
+  var issue: Issue = 0
+  while long_date(issue) != date { issue += 1 }
+
+  @state.act(:wind(issue - @state.afternoon.issue))
+  for page in Page.all {
+    paragraphs =
+      paper.read(@state.reel.town, issue, page).map(notice => wording.paragraph(notice, issue))
+    if paragraphs.find_where(one => "{one.heading}: {one.body}".contains(words)) is some(index) {
+      return prose(@press(keys_for(:zoom_in(page)) + keys_for(:show(index))))
+    }
+  }
+
+  panic("that issue has no such paragraph")
+}
+
+test "the opening dates the photograph, and its birthday doesn't" {
+  var player = with_photograph(20, "River Road")
+  expect prose(player.look()).starts_with("What became of the shop at 20 River Road? 1:00 pm")
+  expect player.look().contains("Friday, January 5, 1940")
+  expect player.notebook().contains(
+    "“20 River Road, the day the high school opened” Date ? Name ? Moved to ? {whole_reel}"
+  )
+
+  expect player.press(left).contains("HIGH SCHOOL IS 1 YEAR OLD")
+  expect player.notebook().contains("Date ?")
+  _ = player.press(left.repeat(3))
+  expect player.notebook().contains("Date ?")
+
+  screen = prose(player.press(left))
+  expect screen.contains("Friday, October 7, 1938") and screen.contains("3 h 58 min left")
+  expect screen.contains("“November 4, 1938. That dates the photograph. Now find a notice")
+  expect player.notebook()
+    .contains("Date November 4, 1938 Name ? Moved to ? {after_the_photograph}")
+}
+
+test "a shop that moved after the photograph is named, and then traced" {
+  var player = with_dated_photograph(20, "River Road")
+  expect player.show_her("October 28, 1938", "At 20 River Road since 1937")
+    .contains("may have left")
+  expect player.notebook().contains("Name ? Moved to ? {after_the_photograph}")
+
+  expect player.show_her("December 9, 1938", "At 20 River Road since 1937")
+    .starts_with("What became of Dvorak's Flowers?")
+  named = "Name Dvorak's Flowers, kept by Ada Dvorak Moved to ? Closed December 16, 1938 to December 25, 1959"
+  expect player.notebook().contains(named)
+
+  expect player.show_her("June 15, 1945", "At 20 River Road since 1945").contains("proves nothing")
+  expect player.notebook().contains(named)
+  expect player.show_her("June 16, 1944", "Dvorak's Flowers:").contains("Look later.”")
+  expect player.notebook().contains("Moved to 12 Front Street")
+  expect player.show_her("November 5, 1948", "It Works").contains("to spare")
+}
+
+test "a shop that came in the photograph's year needs that very issue, or an early anniversary" {
+  var player = with_dated_photograph(52, "Mill Street")
+  anniversary = "Eckert's Studio has lately completed 1 year"
+  expect player.show_her("December 2, 1938", "At 52 Mill Street since 1938")
+    .contains("may have come since")
+  expect player.show_her("November 24, 1939", anniversary).contains("may have come since")
+  expect player.notebook().contains("Name ? Moved to ? {after_the_photograph}")
+
+  (date, words): (Str, Str) =
+    each(("October 6, 1939", anniversary), ("November 4, 1938", "opened Eckert's Studio"))
+  expect player.show_her(date, words).starts_with("What became of Eckert's Studio?")
+}
+
+test "a shop that moved before the photograph has its last address there" {
+  var player = with_dated_photograph(34, "Front Street")
+  expect player.show_her("November 18, 1938", "since 1937.\nFormerly at 26 Elm Street")
+    .starts_with("What became of Bauer's Pharmacy?")
+  named = "Moved to 34 Front Street Closed November 25, 1938 to December 25, 1959"
+  expect player.notebook().contains(named)
+
+  for (date, words) in [
+    ("April 9, 1937", "Bauer's Pharmacy:"),
+    ("March 10, 1939", "Amato's Meat Market:"),
+  ] {
+    _ = player.show_her(date, words)
+    expect player.notebook().contains(named)
+  }
+
+  expect player.show_her("March 23, 1956", "Chen's Cycles has just moved")
+    .contains("Look here or earlier.”")
+  expect player.notebook().contains("Closed November 25, 1938 to March 23, 1956")
+}
+
+test "until the photograph is dated she only asks for the date, but the answer still wins" {
+  var player = with_photograph(20, "River Road")
+  for (date, words) in [
+    ("June 16, 1944", "Dvorak's Flowers:"),
+    ("October 15, 1954", "Bauer's Pharmacy will not reopen"),
+  ] {
+    before = copy player.state.afternoon
+    expect player.show_her(date, words).contains(
+      "“I can make nothing of that yet. First we need the photograph's date. Find the headline of the day the high school opened.”"
+    )
+    winding = 1s * (player.state.afternoon.issue - before.issue)
+    expect player.state.afternoon.time_left == before.time_left - winding - 5m - 2m
+    expect player.notebook().contains(whole_reel)
+  }
+
+  expect player.show_her("November 5, 1948", "It Works").contains("to spare")
+}
+
+test "the summary counts four afternoons, and keeps its best verdict for four of four" {
+  (wins, verdict): ([Bool; 4], Str) = each(
+    ([false, false, false, true], "You answered 1 of 4. One family"),
+    ([true, true, true, false], "You answered 3 of 4. People have begun"),
+    ([true, true, true, true], "You answered 4 of 4. The trustees"),
+  )
+  var player = Player.at_the_desk(1)
+  for is_won in wins {
+    trail = player.state.case().trail.map(action => keys_for(action)).join("")
+    _ = player.press(" " + if is_won { trail } else { "at".repeat(25) })
+    _ = player.press(" ")
+  }
+
+  screen = prose(player.look())
+  expect screen.contains(verdict)
+  expect ["Monday Yoder's", "Tuesday Holub's", "Wednesday Nakamura's", "Thursday Dvorak's"].all(
+    line => screen.contains(line)
+  )
+}
+
+test "a player who loses is shown a trail that dates, names and traces the shop" {
+  var player = Player.on_thursday(Reel.new(u32(each(1..4))), (100, 50))
+  shop = player.state.case().question.shop_in(player.state.reel.town)
+  screen = prose(player.press(" " + "at".repeat(25)))
+  (dating, tracing) = screen.cut_text("So it's {shop.firm.name()}!")
+  expect dating.contains("One way to find it") and dating.contains("That dates the photograph.")
+  expect tracing is some(rest) and rest.count(". Look ") >= 2
+}
+
+test "until the shop is named, only the newspaper has its name, owner or trade" {
+  var player = Player.on_thursday(Reel.new(u32(each(1..7))))
+  firm = player.state.case().question.shop_in(player.state.reel.town).firm
+  var seen: List<Text> = [player.look(), player.press(" ?")]
+  _ = player.press(" ")
+  for action in copy player.state.case().trail {
+    if player.state.afternoon.findings.firm() is not none { break }
+    seen += [player.notebook(), player.state.remark]  // The notebook is under the top line too.
+    player.state.act(action)
+  }
+
+  for secret in [firm.surname, firm.given_name, firm.trade.sign, firm.trade.noun] {
+    expect not prose(seen.join(" ")).contains(secret)
+  }
+
+  expect player.notebook().contains(firm.owner())
+}
+
+test "along her trail, all that she says is on the screen, at any width from 40 up" {
+  var player = Player.on_thursday(Reel.new(1), (each(40, 60, 80), 24))
+  _ = player.press(" ")
+  for action in copy player.state.case().trail {
+    expect prose(player.look()).contains("“{player.state.remark}”")
+    player.state.act(action)
+  }
+
+  expect player.state.afternoon.outcome == :answered
+}
