@@ -22,6 +22,8 @@ pub type Findings {
   pub readonly last_address: Address? = none,
   pub readonly lead: Lead = :unknown,
 }
+  // Nothing is traced until the shop has a name.
+  claim @progress is :named(_) or (@lead is :unknown and @last_address is none)
 
 pub spec fn Findings.are_right(self, town: Town, shop: Shop) -> Bool {
   @question.is_about(town, shop)
@@ -41,9 +43,8 @@ pub spec fn Findings.are_right(self, town: Town, shop: Shop) -> Bool {
 // Whether the date and the name are the true ones, as far as they're known.
 spec fn Findings.has_made_true_progress(self, town: Town, shop: Shop) -> Bool {
   match @progress {
-    :undated(photograph) => @question == :photograph(photograph) and @lead is :unknown
+    :undated(photograph) => @question == :photograph(photograph)
     :dated(photograph, taken) => @question == :photograph(photograph)
-      and @lead is :unknown
       and town.landmarks.has(Landmark { work: photograph.work, opened: taken })
       and taken < @earliest
     :named(ours) => ours.firm == shop.firm
@@ -103,6 +104,8 @@ fn places_shop(item: News, issue: Issue, address: Address, week: Issue) -> Bool 
 }
 
 fn Findings.with_own_news(self, ours: Sighting, item: News, issue: Issue) -> Findings {
+  proved require @progress == :named(ours)
+
   match item {
     :advertisement(address, _, _)
         | :opening(address)

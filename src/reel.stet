@@ -113,6 +113,14 @@ fn suits(shop: Shop, earlier: [Shop]) -> Bool {
 
 // Returns one sighting from well before the shop's move, if the reel has such a time.
 fn draw_sightings(edit rng: Rng, shop: Shop) -> List<Question> {
+  claim every question in result {
+    question is :sighting(seen)
+      and seen.firm == shop.firm
+      and seen.address == shop.first_address
+      and shop.move is some(move)
+      and shop.opened <= seen.last_seen < move.week
+  }
+
   move = shop.move else return []
   (first, last) = (max(shop.opened, 0), move.week - least_time_before_move)
   if first > last { return [] }
@@ -123,6 +131,10 @@ fn draw_sightings(edit rng: Rng, shop: Shop) -> List<Question> {
 
 // Returns a photograph from each opening that the shop saw, in a random order.
 fn draw_photographs(edit rng: Rng, town: Town, shop: Shop) -> List<Question> {
+  claim every question in result {
+    question is :photograph(photograph) and photograph.is_of(town, shop)
+  }
+
   var questions = List<Question>()
   for landmark in town.landmarks {
     if shop.stay_in(landmark.opened) is some(stay) {
