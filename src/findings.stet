@@ -80,8 +80,37 @@ pub fn Findings.firm(self) -> read Firm? {
 
 pub fn Findings.issues_left(self) -> Int { @latest - @earliest + 1 }
 
+spec fn is_enough_to_name(item: News, issue: Issue, address: Address, taken: Issue) -> Bool {
+  match item {
+    :advertisement(at, since, _) =>
+      at == address and (issue == taken or (issue > taken and since < year_of(taken)))
+    :anniversary(at, years) =>
+      at == address and (issue == taken or taken < issue <= taken + weeks_in(years))
+    :opening(at) | :removal(_, at) | :to_let(_, some(at)) => at == address and issue == taken
+    else => false
+  }
+}
+
 // Returns what's known once this notice has been seen in this issue.
 pub fn Findings.with_notice(self, notice: Notice, issue: Issue) -> Findings {
+  // Until the shop is named, a paragraph either names it or changes nothing.
+  claim match @progress {
+    :dated(photograph, taken)
+      if notice is :about(firm, item)
+        and is_enough_to_name(item, issue, photograph.address, taken) =>
+          result.firm() == firm and result.earliest > issue
+    :undated(_) | :dated(_, _) => result == self
+    :named(_) => result.progress == @progress
+  }
+
+  // Until its last address is known, a shop of another trade proves nothing.
+  claim if @last_address is none
+      and @progress is :named(ours)
+      and notice is :about(firm, _)
+      and firm.trade != ours.firm.trade {
+    result == self
+  }
+
   :about(firm, item) = notice else return self
   match @progress {
     :dated(photograph, taken) if places_shop(item, issue, photograph.address, taken) => {
@@ -236,4 +265,23 @@ pub proof fn no_notice_misleads(
 pub proof fn no_headline_misleads(findings: Findings, town: Town, shop: Shop, landmark: Landmark) {
   require town.landmarks.has(landmark), findings.are_right(town, shop)
   claim findings.with_headline(landmark).are_right(town, shop)
+}
+
+// She never gives a photograph the wrong date, nor names a shop that wasn't there that week.
+pub proof fn no_photograph_is_mistaken(
+  findings: Findings,
+  town: Town,
+  shop: Shop,
+  photograph: Photograph,
+  landmark: Landmark,
+) {
+  require town.shops.has(shop), findings.are_right(town, shop)
+  require findings.question == :photograph(photograph)
+  require town.landmarks.has(landmark), landmark.work == photograph.work
+  claim findings.date() is none or findings.date() == landmark.opened
+  claim if findings.firm() is some(named) {
+    every other in town.shops {
+      (other.firm == named) == (other.stay_in(landmark.opened)?.address == photograph.address)
+    }
+  }
 }

@@ -48,7 +48,7 @@ pub type Reel { pub readonly number: u32, pub readonly town: Town, pub readonly 
 
 // Most towns have enough questions with good trails. One that doesn't is passed over.
 pub fn Reel.new(number: u32) -> Reel uses nothing {
-  claim result.cases.size == 4
+  claim is_full_week(result.cases)
   claim every case in result.cases { is_fair(case, result.town) }
 
   var rng = random.new(number)
@@ -58,13 +58,17 @@ pub fn Reel.new(number: u32) -> Reel uses nothing {
   }
 }
 
+spec fn is_full_week(cases: [Case]) -> Bool {
+  cases.size == 4 and every day, case in cases { (case.question is :photograph(_)) == (day == 3) }
+}
+
 spec fn is_fair(case: Case, town: Town) -> Bool {
   case.is_solvable(town) and any shop in town.shops { is_told_truly(case.question, town, shop) }
 }
 
 fn choose_cases(edit rng: Rng, town: Town) -> List<Case>? {
   claim if result is some(cases) {
-    cases.size == 4 and every case in cases { is_fair(case, town) }
+    is_full_week(cases) and every case in cases { is_fair(case, town) }
   }
 
   var chosen = List<Case>(), subjects = List<Shop>()
@@ -84,7 +88,9 @@ fn choose_case(
   keepsake: Keepsake,
   time_allowed: Duration,
 ) -> (Shop, Case)? {
-  claim if result is some((_, case)) { is_fair(case, town) }
+  claim if result is some((_, case)) {
+    is_fair(case, town) and (case.question is :photograph(_)) == (keepsake is :photograph)
+  }
 
   for shop in rng.sample(town.shops, town.shops.size) {
     if not suits(shop, earlier) or shop.closed > last_issue - least_time_after_closing { continue }
