@@ -92,7 +92,7 @@ fn help_with_photograph() {
     )
     entry(
       "Naming it",
-      "Then show a shop trading at the address: in that very issue, in a later advertisement “since” a year before the photograph's, or in a later anniversary that counts back to its week or earlier.",
+      "Then show a shop trading at the address: in that very issue, in a later advertisement whose “since” year is before the photograph's, or in a later anniversary that counts back to its week or earlier.",
     )
     entry(
       "Tracing it",
