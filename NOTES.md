@@ -50,11 +50,12 @@
 - She dates it, free, when the film stops within six issues of the opening. The span then begins the
   week after. Until then she forgets any paragraph, which still costs two minutes.
 - Once it's dated, a paragraph that has a shop trading at the address names it if it's in that very
-  issue, or is a later advertisement "since" a year before the photograph's, or a later anniversary
-  that counts back to that week or earlier. That paragraph is an ordinary clue too. Nothing else
-  names it or narrows the span, and what she turned down has to be shown again to count later.
+  issue, or is a later advertisement whose "since" year is before the photograph's, or a later
+  anniversary that counts back to that week or earlier. That paragraph is an ordinary clue too.
+  Nothing else names it or narrows the span, and what she turned down counts only if it's shown again.
 - She takes an address as the shop's last only from a paragraph that says it moved there, or has it
   trading somewhere new after the photograph. Until then a stranger at any address proves nothing.
 - The report of the right shop's closing wins, even before dating or naming.
 - The photograph is chosen last, so a reel has the town and the first three questions that it would
-  have without one, unless that town has no fair photograph.
+  have without one, unless that town has no fair photograph. As on other days, the shop closes at
+  least three years before the reel ends, and its trail has at least five clues.

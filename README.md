@@ -8,7 +8,7 @@ small town's weekly paper, no index, and until five o'clock. One paragraph has t
     tmp/main 1        # reel 1, which is the same every time
 
 It looks best on a terminal of at least 80 by 24, with 256 colors. Each reel has a town of its own
-and three patrons, who allow you 4, 3 and 2½ hours. Thinking takes no time.
+and four patrons, who allow you 4, 3, 2½ and 4 hours. Thinking takes no time.
 
 | Keys | What they do | Game time |
 |-|-|-|
@@ -24,6 +24,13 @@ or a newer shop has its trade or its last address, wind back, but try this week'
 the newcomer has only just come. If it "closed the year after the iron bridge opened", the headlines
 will tell you when that was. Show her the answer to win.
 
+Thursday's patron has no name and no date, only a photograph with an address and, say, "the day the
+high school opened". Date it by winding to that headline. Then name the shop, by showing her a
+paragraph that has it trading at the address: one in that very issue, a later advertisement whose
+"since" year is before the photograph's, or a later anniversary that counts back to its week or
+earlier. Then trace it as usual, but it may never have moved, so a stranger at any address proves
+nothing until you've shown her where it moved to. The answer wins at any stage.
+
 ## What's proved
 **The paper**
 - The facts in every notice about a shop agree with the town's history.
@@ -37,18 +44,25 @@ These stop at the facts. Putting them into words is only tested, and so is the a
 weeks into dates, years and anniversaries.
 
 **The clues**
-- The patron's shop was at the address that she gives on the date that she gives, moved later, and
-  closed during the reel.
+- The patron's shop was at the address that she gives on the date that she gives, or in the week of
+  her photograph's opening, and closed during the reel. The first three patrons' shops moved later.
+- A photograph is never given the wrong date, nor the name of any shop but the one that was at its
+  address that week.
+- Until it's dated, no paragraph changes what she knows. Then each of the three kinds above names
+  the shop, and no other changes anything until one has.
+- Until she knows a shop's last address, a shop of another trade tells her nothing. She never has
+  the wrong last address, but which paragraphs give it is only tested.
 - Whatever you do, the issues that the clues leave open include the one with the answer.
 - She learns only from a paragraph that you show her or a headline within six issues of yours.
   When you wind or zoom out, she never overlooks the opening that she's waiting for.
-- What she says of a new clue always ends in advice that's right. After "Look later" the answer is
-  in a later issue, after "Look earlier" it's in an earlier one, and after "Look here or earlier"
-  it isn't in a later one. "A little later" is within a season, and "a little earlier" within two
-  years. A week or a year that she tells you to search is that of the closing. This is proved of her
-  words themselves, but the reasons that she gives first are only tested.
-- After news of her own shop, no issue is left open on the wrong side of it, nor more than a season
-  after a portent, or two years before its store is to let.
+- What she says of a new clue always ends in advice that's right. After "Look later" or "Look in
+  that issue or later" the answer is in a later issue, after "Look earlier" it's in an earlier one,
+  and after "Look here or earlier" it isn't in a later one. "A little later" is within a season, and
+  "a little earlier" within two years. A week or a year that she tells you to search is that of the
+  closing. This is proved of her words themselves, but the reasons and names that she gives first
+  are only tested.
+- Once she has her shop's name, news of it leaves no issue open on the wrong side, nor more than a
+  season after a portent, or two years before its store is to let.
 - The simulated reader who finds the trails is shown no paragraph but those of the open page, and
   each action of a trail is its choice. It isn't given the town. It takes a paragraph's facts, and
   not its words.
@@ -76,12 +90,17 @@ These stop at the game's state. Which key takes which action, and what's drawn, 
 - On five reels, each patron is shown every paragraph, at each of several stages of her search. Her
   advice and her reasons are set against the history.
 - On three reels, every paragraph about a newcomer to the trade or the last address points back,
-  apart from memories.
+  apart from memories. A shop that never moved has no last address that she can learn.
+- Until Thursday's shop is named, her words, the top line, the notebook and the help don't have its
+  name, owner or trade. Her question doesn't hold them, and the code for her words isn't given the
+  town.
+- Thursday's trail dates, names and traces the shop. No two questions share a trade or an ending,
+  and reels 1 to 100 have photographs from before a move, after one, and of shops that never moved.
 - In nine towns, which between them have every public work, the words of every headline about one
   are set against the history. No headline names a shop, and no filler a shop or public work.
 - In two towns that differ only in what hasn't been seen yet, the reader makes the same search.
 - A closing is reported only once on its page.
-- Open shops do advertise, and the search for a town with three fair questions comes to an end.
+- Open shops do advertise, and the search for a town with four fair questions comes to an end.
 - The trails can be typed at the keyboard. Along the way the screen has the right issue and page,
   the whole of the patron's advice, and a gauge and a notebook that include the answer.
 - Enter shows the paragraph that's marked, and the patron's words fit in a window of 40 columns.
