@@ -1,9 +1,11 @@
 # Notes
 
 ## Open questions
-- If a memory dates the closing by the photograph's own public work, should Mrs. Calloway still say
-  "Find that headline"? Here she does, since clues work as on other days. The alternative is for her
-  to give the year at once, from the date that she already has.
+- What should f do on Thursday before the shop is named? It was asked for on all four afternoons,
+  but marking the shop's paragraph would give away its name, against rule 8. So would saying "No
+  mention on this page" of just the pages without it. Here rule 8 wins: until she names the shop, f
+  leaves the mark and says "Name the shop first", on every page alike. The alternative is to exempt
+  f from rule 8, which lets me skip dating and naming.
 
 ## Rules that must always hold
 1. Every notice agrees with one history of the town, in which no two shops share a name, or have
@@ -17,6 +19,9 @@
 7. The clock charges me just what it says it will, and never runs past closing time.
 8. Mrs. Calloway names only the shop that was really at the photograph's address that week. Until
    she does, or the afternoon ends, nothing but the newspaper gives away its name, owner or trade.
+9. Pressing f never changes the clock, the film, the open page or what the patron knows.
+10. It never moves the mark to a paragraph about anything but her shop, and never says "No mention on
+    this page" of a page that has one.
 
 ## Other rules
 - The reel has every Friday from 1920 to 1959.
@@ -25,6 +30,7 @@
 - From Monday to Wednesday, the shop has moved exactly once, its patron knows only the first
   address, and the film starts at her date.
 - Only the opening satisfies "Find that headline", or dates the photograph. A birthday doesn't.
+- Mrs. Calloway says "Find that headline" even of the photograph's own public work.
 - "The year after" and "2 years before" count calendar years. So does the age of a public work, and
   a December birthday that's printed in January gives its year.
 - An open shop misses about two issues in five, so a silent page proves nothing.
@@ -37,6 +43,10 @@
 - An issue has one headline. A public work's opening comes first, then world news, and then the
   birthday of a work. Of two works that share a birthday, only the newer is named.
 - Zooming in on a page again costs its time again.
+- f goes by the page's numbering, from just after the mark, and wraps round as far as the mark
+  itself. Every kind of paragraph about her shop counts, and none about another shop.
+- If f finds nothing, it says so under the page's title until my next key, even one that does nothing
+  else. The mark and the patron's words stay.
 - The gauge and the notebook take in only what the patron is shown, and the opening of a public
   work that she's waiting for. "Moved to" is filled in only from a notice that has the shop in
   business there.
