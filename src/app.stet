@@ -1,6 +1,7 @@
 // The state of the interface, and what the player can do to it.
 import ./afternoon { Action, Afternoon }
 import ./calendar { Issue }
+import ./paper
 import ./patrons { Patron }
 import ./reel { Case, Reel }
 
@@ -92,6 +93,13 @@ pub fn App.act(edit self, action: Action) {
   } else if action is :show(index) and before.notices(@reel.town).get(index) is some(notice) {
     @remark = patrons.dismissal(notice, before.issue, before.findings)
   }
+}
+
+// Marks the open page's next paragraph about the patron's shop.
+pub fn App.find_shop(edit self) {
+  // This goes by what she knows. Asking the town would give away the shop in her photograph.
+  firm = @afternoon.findings.firm() else return
+  @selected = paper.next_mention(@afternoon.notices(@reel.town), firm, @selected) else return
 }
 
 pub fn App.is_film_moving(self) -> Bool { @shown_issue != @afternoon.issue }

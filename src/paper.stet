@@ -99,3 +99,14 @@ fn choose(edit rng: Rng, town: Town, shop: Shop, issue: Issue, page: Page) -> Li
 
   chosen
 }
+
+fn Notice.mentions(self, firm: Firm) -> Bool { self is :about(subject, _) and subject == firm }
+
+// Looks from just after the marked paragraph, and wraps round as far as that paragraph itself.
+pub fn next_mention(notices: [Notice], firm: Firm, marked: Size) -> Size? {
+  for index, notice in notices {
+    if index > marked and notice.mentions(firm) { return index }
+  }
+
+  notices.find_where(notice => notice.mentions(firm))
+}

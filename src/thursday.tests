@@ -1,8 +1,7 @@
 // Mrs. Calloway's afternoon, played at the keyboard.
-import ./calendar { Issue, last_issue, long_date }
 import ./paper { Page }
 import ./reel { Reel }
-import ./view { Player, keys_for, prose }
+import ./view { Player, issue_of, keys_for, prose }
 import ./wording
 
 const left = "\x1b[D"
@@ -29,9 +28,7 @@ fn Player.notebook(edit self) -> Text {
 
 // Shows her the paragraph of that date that has these words, and returns the screen.
 fn Player.show_her(edit self, date: Str, words: Str) -> Text {
-  var issue: Issue = 0
-  while long_date(issue) != date { issue += 1 }
-
+  issue = issue_of(date)
   @state.act(:wind(issue - @state.afternoon.issue))
   for page in Page.all {
     paragraphs =

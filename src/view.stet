@@ -173,13 +173,15 @@ fn open_page(edit state: App, page: Page) {
   other_page = if page is :town_notes { ("a", "ads") } else { ("t", "town notes") }
   key_line([
     ("↑↓←→", "choose"),
-    ("Enter", "show her"),
+    ("f", "find"),
+    ("Enter", "show"),
     ("z", "zoom out"),
     other_page,
     ("n", "notebook"),
     ("?", "help"),
   ])
 
+  if ui.is_pressed(:char('f')) { state.find_shop() }
   if ui.is_pressed(:enter) { state.act(:show(state.selected)) }
   if ui.is_pressed(:char('z')) or ui.is_pressed(:escape) { state.act(:zoom_out) }
 }

@@ -1,6 +1,6 @@
 import ./calendar
 import ./front_page
-import ./patrons
+import ./patrons { Patron }
 import ./reel { Reel }
 import ./stories
 
@@ -100,6 +100,12 @@ test "the first patron asks about her great-uncle's bakery" {
   screen = prose(player.look())
   expect screen.contains("My great-uncle, {question.firm.owner()}, kept the bakery")
   expect screen.contains("{question.address}, {calendar.month_and_year(question.last_seen)}")
+}
+
+pub fn issue_of(date: Str) -> calendar.Issue {
+  var issue: calendar.Issue = 0
+  while calendar.long_date(issue) != date { issue += 1 }
+  issue
 }
 
 pub fn keys_for(action: afternoon.Action) -> Text {
@@ -274,7 +280,7 @@ test "along a trail, all that the patron says is on the screen, at any width fro
 }
 
 // Returns the words in the marker's column, from the marker down.
-fn marked_words(screen: Str) -> Text {
+pub fn marked_words(screen: Str) -> Text {
   lines = screen.lines().map(line => line.pad_end(80).char_list())
   top = lines.find_where(line => line.has('▶')) else panic("nothing is marked")
   left = if lines[top][..40].has('▶') { 0 } else { 40 }
@@ -318,10 +324,14 @@ test "a player who finds nothing is told each shop's own story, and gets no cred
   expect player.look().contains("You answered 0 of 4") and player.look().count("not found") == 4
 }
 
-// Begins at Mrs. Calloway's question, having lost the first three afternoons.
 pub fn Player.on_thursday(take reel: Reel, size: (Int, Int) = (80, 24)) -> Player {
+  Player.meeting(:calloway, reel, size)
+}
+
+// Begins at this patron's question, having lost the afternoons before hers.
+pub fn Player.meeting(patron: Patron, take reel: Reel, size: (Int, Int) = (80, 24)) -> Player {
   var state = App.new(reel)
-  for _ in 0..3 {
+  while state.patron() != patron {
     while state.screen != :verdict {
       state.act(:zoom_out)
       state.act(:zoom_in(:town_notes))

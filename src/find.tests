@@ -1,0 +1,93 @@
+// The key that finds the patron's shop on an open page, played at the keyboard.
+import ./paper { Page }
+import ./patrons { Patron }
+import ./reel { Reel }
+import ./view { Player, issue_of, keys_for, marked_words, prose }
+
+const right = "\x1b[C"
+
+// Begins at the reader, on reel 1.
+fn helping(patron: Patron) -> Player {
+  var player = Player.meeting(patron, Reel.new(1))
+  _ = player.press(" ")
+  player
+}
+
+// Winds straight to that date and zooms in.
+fn Player.open(edit self, date: Str, page: Page) {
+  weeks = issue_of(date) - @state.afternoon.issue
+  _ = @press("z" + keys_for(:wind(weeks)) + keys_for(:zoom_in(page)))
+}
+
+test "f goes round the shop's paragraphs for free, and Enter shows one at the usual price" {
+  var player = helping(:ellery)
+  player.open("January 6, 1928", :advertisements)
+  expect player.look().contains("3 h 52 min left")
+  before = copy player.state.afternoon
+
+  expect player.press("f").contains(", 8 of 11")
+  expect marked_words(player.look()).starts_with("▶ YODER'S BAKERY")
+  expect player.press("f").contains(", 11 of 11")
+  expect marked_words(player.look()).starts_with("▶ STORE TO LET")
+  expect marked_words(player.look()).contains("went to 49 Mill Street, where it trades now.")
+  expect player.press("f").contains(", 8 of 11") and player.state.afternoon == before
+  expect player.press("n").contains("Clues that you show her are written down here.")
+
+  screen = prose(player.press(" f\r"))
+  expect screen.contains("Still in business, but moved to 49 Mill Street. Look later.”")
+  expect screen.contains("3 h 50 min left")
+  expect player.state.afternoon.clues[0].evidence is :notice(:about(_, :to_let(_, _)))
+}
+
+test "the key line of either page has all of its keys in 80 columns" {
+  (key, other_page): (Str, Str) = each(("a", "t town notes"), ("t", "a ads"))
+  var player = helping(:ellery)
+  expect prose(player.press(key).lines()[23])
+    == "↑↓←→ choose f find Enter show z zoom out {other_page} n notebook ? help"
+}
+
+test "f passes over a shop with the same trade and address, and stays on an only mention" {
+  var player = helping(:ellery)
+  player.open("January 14, 1938", :town_notes)
+  expect player.look().contains("Thorne's Bakery")
+  screen = player.press("f")
+  expect screen.contains(", 4 of 6") and screen.contains("▶ STILL MISSED")
+  expect player.press("f") == screen and not screen.contains("No mention")
+}
+
+test "f marks the answer, which wins only at Enter" {
+  var player = helping(:okafor)
+  player.open("April 16, 1943", :town_notes)
+  screen = player.press("f")
+  expect screen.contains(", 6 of 6") and screen.contains("▶ ACCOUNTS CLOSED")
+  expect player.state.afternoon.outcome == :searching
+  expect player.press("\r").contains("to spare")
+}
+
+test "f finds the photograph's shop once it's named" {
+  var player = helping(:calloway)
+  player.open("January 7, 1944", :advertisements)
+  expect player.press(right.repeat(4) + "\r").contains(", 5 of 9")
+
+  player.open("June 16, 1944", :advertisements)
+  expect player.press("f").contains(", 2 of 8") and player.press("f").contains(", 5 of 8")
+
+  player.open("November 5, 1948", :town_notes)
+  expect player.press("f").contains(", 5 of 8") and player.look().contains("▶ IT WORKS")
+  expect player.press("\r").contains("to spare")
+}
+
+test "f does nothing unless a page is on the screen" {
+  // The last four leave a page open behind the notebook, the help, the dialog and the verdict.
+  keys: Text = each("", " ", " n", " ?", " an", " a?", " aq", " " + "ta".repeat(25))
+  var player = Player.at_the_desk(1)
+  screen = player.press(keys)
+  before = copy player.state
+  expect player.press("f") == screen and player.state == before
+}
+
+test "with no time left, f doesn't close the library" {
+  var player = helping(:ellery)
+  expect player.press("at".repeat(24)).contains("· 0 min left")
+  expect player.press("f").contains("Town Notes, ") and player.state.afternoon.outcome == :searching
+}
