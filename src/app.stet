@@ -7,6 +7,12 @@ import ./reel { Case, Reel }
 
 pub type Screen = request | reader | notebook | help | verdict | summary
 
+// Why the mark couldn't be put on the patron's shop.
+pub table Miss | message: Str {
+  no_mention   | "No mention on this page"
+  no_name      | "Name the shop first"
+}
+
 pub type App {
   pub readonly reel: Reel,
   pub readonly earlier: List<Afternoon>,  // those of the patrons who came before
@@ -14,8 +20,9 @@ pub type App {
   pub readonly screen: Screen = :request,
   // The film on the screen takes a moment to catch up with the afternoon's issue.
   pub readonly shown_issue: Issue,
-  pub selected: Size = 0,     // a paragraph of the open page
-  pub readonly remark: Text,  // what the patron said last
+  pub selected: Size = 0,           // a paragraph of the open page
+  pub readonly remark: Text,        // what the patron said last
+  pub readonly miss: Miss? = none,  // shown until the next key
   pub is_confirming_quit: Bool = false,
 }
   // Whatever the player has done, the issues that are left include the one with the answer.
@@ -98,9 +105,18 @@ pub fn App.act(edit self, action: Action) {
 // Marks the open page's next paragraph about the patron's shop.
 pub fn App.find_shop(edit self) {
   // This goes by what she knows. Asking the town would give away the shop in her photograph.
-  firm = @afternoon.findings.firm() else return
-  @selected = paper.next_mention(@afternoon.notices(@reel.town), firm, @selected) else return
+  firm = @afternoon.findings.firm() else {
+    @miss = :no_name
+    return
+  }
+
+  match paper.next_mention(@afternoon.notices(@reel.town), firm, @selected) {
+    some(index) => (@selected, @miss) = (index, none)
+    none => @miss = :no_mention
+  }
 }
+
+pub fn App.forget_miss(edit self) { @miss = none }
 
 pub fn App.is_film_moving(self) -> Bool { @shown_issue != @afternoon.issue }
 

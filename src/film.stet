@@ -83,7 +83,7 @@ fn lit_page(town: Town, issue: Issue, columns: Size, rows: Size) -> Frame {
   page
 }
 
-fn put_centered(edit frame: Frame, row: Int, text: Str, style: Style) {
+pub fn put_centered(edit frame: Frame, row: Int, text: Str, style: Style) {
   frame.put((frame.columns - tui.display_width(text)) / 2, row, text, style)
 }
 

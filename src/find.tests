@@ -3,8 +3,10 @@ import ./paper { Page }
 import ./patrons { Patron }
 import ./reel { Reel }
 import ./view { Player, issue_of, keys_for, marked_words, prose }
+import ./wording
 
 const right = "\x1b[C"
+const no_mention = "No mention on this page"
 
 // Begins at the reader, on reel 1.
 fn helping(patron: Patron) -> Player {
@@ -52,7 +54,7 @@ test "f passes over a shop with the same trade and address, and stays on an only
   expect player.look().contains("Thorne's Bakery")
   screen = player.press("f")
   expect screen.contains(", 4 of 6") and screen.contains("▶ STILL MISSED")
-  expect player.press("f") == screen and not screen.contains("No mention")
+  expect player.press("f") == screen and not screen.contains(no_mention)
 }
 
 test "f marks the answer, which wins only at Enter" {
@@ -90,4 +92,83 @@ test "with no time left, f doesn't close the library" {
   var player = helping(:ellery)
   expect player.press("at".repeat(24)).contains("· 0 min left")
   expect player.press("f").contains("Town Notes, ") and player.state.afternoon.outcome == :searching
+}
+
+test "f says when a page has no mention, and leaves the rest of the screen as it was" {
+  var player = helping(:ellery)
+  player.open("October 7, 1938", :advertisements)
+  before = player.look()
+  screen = player.press("f")
+  expect screen.contains(", 1 of 6") and screen.lines()[2].contains(no_mention)
+  expect screen.lines()[..2] == before.lines()[..2] and screen.lines()[3..] == before.lines()[3..]
+  expect player.press("f") == screen
+  expect player.press(right).contains(", 2 of 6") and not player.look().contains(no_mention)
+}
+
+test "any key takes the message away, and does just what it would have done" {
+  keys: Str =
+    each("x", "F", " ", "\t", "\x1b[D", "\x1b[B", "\r", "a", "t", "za", "]a", "n ", "? ", "q", "qn")
+  var player = helping(:ellery), other = helping(:ellery)
+  player.open("October 7, 1938", :advertisements)
+  other.open("October 7, 1938", :advertisements)
+  expect player.press("f").contains(no_mention)
+  expect player.press(keys) == other.press(keys) and player.state == other.state
+}
+
+test "until the photograph's shop is named, f does the same whether or not the page has it" {
+  var player = helping(:calloway)
+  is_dated = each(false, true)
+  if is_dated { player.open("January 7, 1944", :advertisements) }
+
+  (date, has_shop): (Str, Bool) = each(("December 9, 1938", true), ("January 6, 1928", false))
+  player.open(date, :advertisements)
+  before = copy player.state
+  expect (before.afternoon.findings.date() is not none) == is_dated
+  expect player.paragraphs().any(words => words.contains("DVORAK'S FLOWERS")) == has_shop
+
+  screen = player.press("f")
+  expect screen.contains("Name the shop first") and not screen.contains(no_mention)
+  expect screen.contains(", 1 of ")
+  expect not player.press("x").contains("Name the shop first") and player.state == before
+}
+
+// Returns the words of the open page, as the screen has them.
+fn Player.paragraphs(self) -> List<Text> {
+  @state.afternoon.notices(@state.reel.town).map(notice => {
+    paragraph = wording.paragraph(notice, @state.afternoon.issue)
+    prose("{paragraph.heading.upper_ascii()} {paragraph.body}")
+  })
+}
+
+// A slow model of f, which goes by the printed words and not by the facts behind them.
+fn next_with_name(paragraphs: [Text], name: Str, marked: Int) -> Int? {
+  for step in 1..=paragraphs.size {
+    index = (marked + step) % paragraphs.size
+    if paragraphs[index].upper_ascii().contains(name.upper_ascii()) { return index }
+  }
+
+  none
+}
+
+test "along each trail, from any mark, f brings all of the next paragraph with the name into view" {
+  var player = Player.meeting(each(Patron.all), Reel.new(u32(each(1, 2))))
+  name = player.state.case().question.shop_in(player.state.reel.town).firm.name()
+  _ = player.press(" ")
+  for action in copy player.state.case().trail {
+    is_named = player.look().lines()[0].contains(name)
+    paragraphs = player.paragraphs()
+    before = copy player.state
+    for marked in 0..paragraphs.size {
+      player.state.selected = marked
+      screen = player.press("f")
+      next = if is_named { next_with_name(paragraphs, name, marked) } else { none }
+      expect marked_words(screen).starts_with("▶ {paragraphs[next else marked]}")
+      expect screen.contains(no_mention) == (is_named and next is none)
+      expect player.state.afternoon == before.afternoon and prose(screen).contains(before.remark)
+    }
+
+    player.state.act(action)
+  }
+
+  expect player.state.afternoon.outcome == :answered
 }

@@ -2,7 +2,7 @@
 import extra/term_ui as ui
 import extra/tui { Key, Run, Style }
 import ./afternoon { Distance, screenful }
-import ./app { App, Screen }
+import ./app { App, Miss, Screen }
 import ./calendar
 import ./cards
 import ./clock
@@ -36,6 +36,12 @@ const arrows: List<Winder> = [
 
 // This runs again after every key or timer, so it changes the state only inside a handler.
 pub fn show(edit state: App) {
+  // This sees every key first, even one that nothing handles, and then passes it on.
+  ui.intercept_keys(_ => {
+    state.forget_miss()
+    false
+  })
+
   ui.with_size(
     (columns, _) => ui.column(height: :fill, padding: (max(columns - widest, 0) / 2, 0), () => {
       title_bar(state)
@@ -155,10 +161,7 @@ fn open_page(edit state: App, page: Page) {
       ui.label("{page.title}, {state.selected + 1} of {paragraphs.size}", style: styles.bold_print)
     })
 
-    ui.canvas(
-      height: :fixed(1),
-      (edit frame) => frame.put(0, 0, "═".repeat(frame.columns), styles.newsprint),
-    )
+    page_rule(state.miss)
     state.selected = ui.grid(
       page.title,
       paragraphs.size,
@@ -184,6 +187,16 @@ fn open_page(edit state: App, page: Page) {
   if ui.is_pressed(:char('f')) { state.find_shop() }
   if ui.is_pressed(:enter) { state.act(:show(state.selected)) }
   if ui.is_pressed(:char('z')) or ui.is_pressed(:escape) { state.act(:zoom_out) }
+}
+
+// A miss is written over the line below the page's title, where it moves and hides nothing else.
+fn page_rule(miss: Miss?) {
+  ui.canvas(height: :fixed(1), (edit frame) => {
+    frame.put(0, 0, "═".repeat(frame.columns), styles.newsprint)
+    if miss is some(reason) {
+      film.put_centered(edit frame, 0, " {reason.message} ", styles.selected_print)
+    }
+  })
 }
 
 fn paragraph_tile(paragraph: Paragraph, is_selected: Bool) {

@@ -362,3 +362,13 @@ test "a win with no clues has no list of them" {
   screen = player.press(" t{keys_for(:show(index))}")
   expect screen.contains("to spare") and not screen.contains("How you found it")
 }
+
+test "f's message outlasts the film's motion, a wait and a narrower window" {
+  var player = Player.new(1)
+  keys = keys_for(:wind(issue_of("October 7, 1938") - player.state.afternoon.issue))
+  expect player.press(keys + "af").contains("No mention on this page")
+  player.session.advance(1h)
+  player.session.resize((40, 24))
+  screen = prose(player.look())
+  expect screen.contains("No mention on this page") and screen.contains("“{player.state.remark}”")
+}
