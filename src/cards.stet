@@ -78,6 +78,7 @@ fn help_with_keys() {
     entry("↑ ↓  ← →", "Wind a week, or a season. On a page, choose a paragraph.")
     entry("[ ]  \{ }", "Wind a year, or five years.")
     entry("a  t  z", "Zoom in on the advertisements or the town notes, or zoom out.")
+    entry("f", "Mark the page's next mention of her shop, once it's named.")
     entry("Enter", "Show her the paragraph. The answer wins, and takes no time.")
     entry("n", "Look at your notebook.")
   })

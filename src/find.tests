@@ -172,3 +172,8 @@ test "along each trail, from any mark, f brings all of the next paragraph with t
 
   expect player.state.afternoon.outcome == :answered
 }
+
+test "the help gives f on each afternoon" {
+  var player = helping(each(Patron.all))
+  expect prose(player.press("?")).contains(" f Mark the page's next mention of her shop")
+}
