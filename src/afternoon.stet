@@ -82,7 +82,7 @@ pub fn Afternoon.notices(self, town: Town) -> List<Notice> {
 }
 
 // Whether this is the patron's shop, though she may not know that yet.
-spec fn is_her_shop(firm: Firm, question: Question, town: Town) -> Bool {
+pub spec fn is_her_shop(firm: Firm, question: Question, town: Town) -> Bool {
   match question {
     :sighting(seen) => firm == seen.firm
     :photograph(photograph) => any shop in town.shops {

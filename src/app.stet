@@ -1,5 +1,5 @@
 // The state of the interface, and what the player can do to it.
-import ./afternoon { Action, Afternoon }
+import ./afternoon { Action, Afternoon, is_her_shop }
 import ./calendar { Issue }
 import ./paper
 import ./patrons { Patron }
@@ -104,6 +104,32 @@ pub fn App.act(edit self, action: Action) {
 
 // Marks the open page's next paragraph about the patron's shop.
 pub fn App.find_shop(edit self) {
+  spec notices = (old @afternoon).notices(old @reel.town)
+
+  // The clock, the film, the page and all that the patron knows or said are left alone.
+  claim @afternoon == old @afternoon and @shown_issue == old @shown_issue
+  claim @screen == old @screen and @remark == old @remark
+
+  // Until she has the name, every page gets the same response, so none gives the name away.
+  claim match @afternoon.findings.firm() {
+    none => @miss == Miss.no_name and @selected == old @selected
+    some(firm) if @miss is none => paper.is_next_mention(@selected, notices, firm, old @selected)
+    some(_) => @miss == Miss.no_mention and @selected == old @selected
+  }
+
+  // The player is never sent to anything but the shop that was asked about.
+  claim if @selected != old @selected {
+    notices.get(@selected) is some(:about(firm, _))
+      and is_her_shop(firm, @afternoon.findings.question, @reel.town)
+  }
+
+  // Nor told that a page doesn't have it, when it does.
+  claim if @miss == Miss.no_mention {
+    not any notice in notices {
+      notice is :about(firm, _) and is_her_shop(firm, @afternoon.findings.question, @reel.town)
+    }
+  }
+
   // This goes by what she knows. Asking the town would give away the shop in her photograph.
   firm = @afternoon.findings.firm() else {
     @miss = :no_name
