@@ -33,6 +33,8 @@ fn main() {
   wait_for(terminal, edit screen, "1:01 pm")
   terminal.add("t".bytes)
   wait_for(terminal, edit screen, "Town Notes, 1 of")
+  terminal.add("f".bytes)
+  wait_for(terminal, edit screen, "No mention on this page")
   terminal.add("qy".bytes)
 
   // Read to the end, since it can't end while the terminal's buffer is full.
