@@ -14,10 +14,13 @@ and four patrons, who allow you 4, 3, 2½ and 4 hours. Thinking takes no time.
 |-|-|-|
 | ↑ ↓, ← →, [ ], { } | Wind a week, a season, a year or five years | a second an issue |
 | a, t | Zoom in on the advertisements or the town notes | 5 minutes |
+| f | Mark the open page's next paragraph about the patron's shop | none |
 | arrows, then Enter | Show the patron a paragraph. If it's news to her, she says which way it points | 2 minutes |
 | z, n, ?, q | Zoom out, look at the notebook, get help, quit | none |
 
-While a page is open, the arrows choose a paragraph, and the brackets still wind.
+While a page is open, the arrows choose a paragraph, and the brackets still wind. f goes round the
+paragraphs that mention her shop, or says "No mention on this page". It shows her nothing, and other
+shops with the same trade or address are still yours to spot.
 
 If the shop still advertises, moves or marks an anniversary, wind forward. If it's only remembered,
 or a newer shop has its trade or its last address, wind back, but try this week's town notes too if
@@ -29,7 +32,8 @@ high school opened". Date it by winding to that headline. Then name the shop, by
 paragraph that has it trading at the address: one in that very issue, a later advertisement whose
 "since" year is before the photograph's, or a later anniversary that counts back to its week or
 earlier. Then trace it as usual, but it may never have moved, so a stranger at any address proves
-nothing until you've shown her where it moved to. The answer wins at any stage.
+nothing until you've shown her where it moved to. The answer wins at any stage. Until the shop is
+named, f only says "Name the shop first", since finding it for you would give the name away.
 
 ## What's proved
 **The paper**
@@ -76,6 +80,11 @@ weeks into dates, years and anniversaries.
   page. Zooming in opens the page asked for. Nothing else moves the film, and showing a paragraph
   leaves its page open.
 - No action changes the reel, and the open page has just what's printed for that issue and page.
+- Finding the shop (f) never changes the clock, the film, the open page, or what the patron knows
+  or last said.
+- Once she has the name, it marks the next paragraph about her shop, going round the page, and never
+  moves to any other. It reports no mention just when the page has none. Until she has the name, it
+  leaves the mark and gives the same response on every page.
 
 These stop at the game's state. Which key takes which action, and what's drawn, are only tested.
 
@@ -104,3 +113,6 @@ These stop at the game's state. Which key takes which action, and what's drawn, 
 - The trails can be typed at the keyboard. Along the way the screen has the right issue and page,
   the whole of the patron's advice, and a gauge and a notebook that include the answer.
 - Enter shows the paragraph that's marked, and the patron's words fit in a window of 40 columns.
+- A paragraph prints the name of the shop that it's about, and no other, so f agrees with the words.
+  Along the trails of two reels, from every mark, it brings all of its paragraph into view at 80 by 24.
+- f does nothing with no page on the screen, and its message lasts just until the next key.
