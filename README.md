@@ -36,57 +36,65 @@ nothing until you've shown her where it moved to. The answer wins at any stage. 
 named, f only says "Name the shop first", since finding it for you would give the name away.
 
 ## What's proved
+The proofs are about the town's facts and the game's state. These parts of every rule below are only
+tested:
+- Putting facts into words, in the paper and in all that a patron says. The one exception is the
+  advice that she gives for a new clue.
+- Turning weeks into dates, years and anniversaries.
+- Which key takes which action, and what's drawn.
+
 **The paper**
 - The facts in every notice about a shop agree with the town's history.
 - No shop advertises before it opens or after it closes.
 - Every closing during the reel is reported in that week's town notes, and nowhere else.
 - The facts in every headline about a public work agree with the history, and each opening is that
-  week's headline. Counting back from a birthday gives the year of the opening. A birthday gives
-  way only to an opening, world news or the birthday of a work that's no older.
+  week's headline.
+- A public work's birthday makes the headline, unless that week has an opening, world news or the
+  birthday of a work that's no older. Counting back from it gives the year of the opening.
 
-These stop at the facts. Putting them into words is only tested, and so is the arithmetic that turns
-weeks into dates, years and anniversaries.
-
-**The clues**
-- The patron's shop was at the address that she gives on the date that she gives, or in the week of
-  her photograph's opening, and closed during the reel. The first three patrons' shops moved later.
+**The questions**
+- The patron's shop was at her address on her date, or in the week of her photograph, and closed
+  during the reel. The first three patrons' shops moved after that date.
 - A photograph is never given the wrong date, nor the name of any shop but the one that was at its
   address that week.
-- Until it's dated, no paragraph changes what she knows. Then each of the three kinds above names
-  the shop, and no other changes anything until one has.
-- Until she knows a shop's last address, a shop of another trade tells her nothing. She never has
-  the wrong last address, but which paragraphs give it is only tested.
-- Whatever you do, the issues that the clues leave open include the one with the answer.
+- Until it's dated, no paragraph changes what she knows. After that, each of the three kinds of
+  paragraph above names the shop, and until one has, no other tells her anything. The game's count
+  of an anniversary can be a week more generous than the calendar's (see REVIEWS.md).
+
+**The clues**
+- Whatever you do, the clues never rule out the issue with the answer.
 - She learns only from a paragraph that you show her or a headline within six issues of yours.
-  When you wind or zoom out, she never overlooks the opening that she's waiting for.
-- What she says of a new clue always ends in advice that's right. After "Look later" or "Look in
-  that issue or later" the answer is in a later issue, after "Look earlier" it's in an earlier one,
-  and after "Look here or earlier" it isn't in a later one. "A little later" is within a season, and
-  "a little earlier" within two years. A week or a year that she tells you to search is that of the
-  closing. This is proved of her words themselves, but the reasons and names that she gives first
-  are only tested.
-- Once she has her shop's name, news of it leaves no issue open on the wrong side, nor more than a
-  season after a portent, or two years before its store is to let.
-- The simulated reader who finds the trails is shown no paragraph but those of the open page, and
-  each action of a trail is its choice. It isn't given the town. It takes a paragraph's facts, and
-  not its words.
+  When you wind or zoom out, she never overlooks the opening that she's waiting for, if the film
+  stops that close to it.
+- Her advice on a new clue is right. After "Look later" or "Look in that issue or later" the answer
+  is in a later issue than the clue, after "Look earlier" it's in an earlier one, and after "Look
+  here or earlier" it isn't in a later one. "A little later" is within a season, and "a little
+  earlier" within two years. A week or a year that she tells you to search is that of the closing.
+- Once she has her shop's name, a paragraph about it rules out at least the issues that this advice
+  would. That a newcomer to its trade or last address rules any out is only tested.
+- Until she knows her shop's last address, a shop of another trade tells her nothing. She never has
+  the wrong last address, but which paragraphs give it is only tested.
+- Each question's trail of clues is found by a simulated player, which chooses every step itself.
+  It isn't given the town's history, and sees no paragraphs but those of the open page. It reads
+  their facts, and not their words.
 
 **The afternoon**
 - It starts with the patron's own question and all of the time that she allows.
 - You win by showing the report of the right shop's closing, and in no other way.
-- Each action costs just the time above, apart from showing the answer, which is free. One that
-  doesn't fit ends the afternoon and leaves the film alone, and the clock never passes five.
+- Winding, zooming and showing cost just the time in the table. Showing the answer is free, and so
+  is asking for the page that's already open. An action that there's no time for ends the afternoon
+  and leaves the film alone, and the clock never passes five.
 - Winding moves the film by just the weeks asked for, or to the end of the reel, and closes the
-  page. Zooming in opens the page asked for. Nothing else moves the film, and showing a paragraph
-  leaves its page open.
+  page. Zooming in opens the page asked for, and showing a paragraph leaves it open. Neither zooming
+  nor showing moves the film.
+- Leaving the notebook or the help costs no time, and leaves the film and the page alone. That
+  opening them does the same is only tested.
 - No action changes the reel, and the open page has just what's printed for that issue and page.
 - Finding the shop (f) never changes the clock, the film, the open page, or what the patron knows
   or last said.
-- Once she has the name, it marks the next paragraph about her shop, going round the page, and never
+- Once she has the name, f marks the next paragraph about her shop, going round the page, and never
   moves to any other. It reports no mention just when the page has none. Until she has the name, it
   leaves the mark and gives the same response on every page.
-
-These stop at the game's state. Which key takes which action, and what's drawn, are only tested.
 
 ## What's checked each time a reel is made
 - No two shops share a name, or have one address or one trade at the same time.
