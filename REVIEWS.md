@@ -41,3 +41,55 @@ None of these is counted as a bug.
    this rule, but the help doesn't. Should the key be refused instead?
 3. **f says only "Name the shop first" on Thursday, until she names it.** The ticket asks for f on
    all four afternoons. This is the open question in NOTES.md, and it works as described there.
+
+## 2027-01-08, second review, at 56a3a53: one more minor bug
+
+### What was tried
+- Checked the trails that a loser is shown, for all 40,000 questions of reels 0 to 9,999. Each step
+  goes the way that the one before advised, and every Thursday's dates and then names the right shop.
+- Played the built program in a terminal: lost all four afternoons, scrolled and reopened the help,
+  scrolled the verdicts, and showed paragraphs twice and out of order.
+- On each of 30 reels, sent it 400 random keys in one burst, and again one at a time, with Tab, Home,
+  End and unused keys among them. Both ways ended on the same screen.
+- Tried Ctrl-Z and a resize while the film moved, a paste, SIGTERM, SIGHUP, SIGQUIT, closing the
+  terminal, 16 colors and none, and windows from 1 by 1 to 130 by 50.
+
+### Bug
+**A patron can't see what a shop has to do with hers, just after saying that it took its address.**
+- Input: `tmp/main 1`, Tuesday. Show Holub's advertisement of January 23, 1942 (6 of 9), which gives
+  12 Front Street as its last address. In the advertisements of November 19, 1948, press Enter twice
+  on 1 of 7: "12 Front Street, empty since Dvorak's Flowers went out of business."
+- Right answer: the second time, "That's the right address, but it gets us no closer than we were",
+  as she says when Dvorak's advertisement is shown twice. The paragraph prints the last address, and
+  the help and NOTES.md both say that a newcomer there points back.
+- What it did: first "Dvorak's Flowers had taken its last address by November 1948. Look earlier",
+  and then "I can't see what Dvorak's Flowers tells us about the hardware store."
+- It needs no repeat. She says the same at the first showing, if she has just been shown Dvorak's
+  advertisement of December 20, 1946. The span stays right, so only her words are wrong.
+
+### More on the first review's bug
+It's still there, and isn't only a sixth anniversary. On reel 6614, Thursday, wind to September 1,
+1933, and then show 7 of 7 in the town notes of September 8, 1950. Its "17 years" count back to the
+issue after the photograph's, but she says "So it's Eckert's Hats!" Reels 0 to 9,999 have 28 such
+sixth anniversaries, and this one seventeenth.
+
+### For the owner to decide
+None of these is counted as a bug.
+1. **Not every paragraph about a newcomer to the last address points back,** though README.md says
+   that all but memories do, and NOTES.md says "even when it moves on or closes". After Holub's
+   advertisement above, Dvorak's closing ("It Works", November 5, 1948) and its "Heard About Town"
+   (October 22, 1948) each leave 935 issues open. Neither prints an address, so the game seems right,
+   and the two sentences too broad. Should they say that the paragraph has to give the address?
+2. **Mrs. Calloway says that a shop may have moved from the address where she knows that it closed.**
+   On reel 13, Thursday, date the photograph at November 4, 1921, and show Zeller's advertisement of
+   the next week. Then show "28 Mill Street, empty since Zeller's Candies went out of business", of
+   May 4, 1923. Of Whitlock's advertisement there, on June 6, 1924, she still says "the candy store
+   may have moved". That follows NOTES.md, and no clue is lost. Should she say that it gets us no
+   closer?
+3. **"One way to find it" usually stops a step short.** It ends with "The answer itself" in 41% of
+   those trails, with "Try those town notes" in 49%, and with just a direction in 10%. Lose Monday on
+   reel 1, and its last line is June 19, 1936, "Look later". The answer and its date are printed
+   above the list. Should the list always end with it?
+4. **Narrow windows cut the headlines and the page's date.** At 40 by 24, reel 1's film at June 26,
+   1936 has "LIBRARY IS 8 YEARS O■D", and at 50 columns the open page has no year. README.md advises
+   80 columns, but the game doesn't. Should it ask for a wider window?
