@@ -72,6 +72,15 @@ test "reel 1 keeps its first three questions" {
   ]
 }
 
+// Questions are chosen by playing their trails. These would be replaced if the reader skipped the
+// headline after a memory that itself brings the span within one year.
+test "a reel keeps a question whose choice turns on one headline" {
+  (number, day, name): (u32, Size, Str) =
+    each((15806, 2, "Lindqvist's Meat Market"), (31151, 1, "Larkin's Meat Market"))
+  reel = Reel.new(number)
+  expect reel.cases[day].question.shop_in(reel.town).firm.name() == name
+}
+
 // Returns reel 1 with another photograph, from the day the high school opened.
 pub fn with_high_school_photograph(number: Int, street: Str) -> Reel {
   var reel = Reel.new(1)
