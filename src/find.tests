@@ -2,18 +2,11 @@
 import ./paper { Page }
 import ./patrons { Patron }
 import ./reel { Reel }
-import ./view { Player, issue_of, keys_for, marked_words, prose }
+import ./view { Player, helping, issue_of, keys_for, marked_words, prose }
 import ./wording
 
 const right = "\x1b[C"
 const no_mention = "No mention on this page"
-
-// Begins at the reader, on reel 1.
-fn helping(patron: Patron) -> Player {
-  var player = Player.meeting(patron, Reel.new(1))
-  _ = player.press(" ")
-  player
-}
 
 // Winds straight to that date and zooms in.
 fn Player.open(edit self, date: Str, page: Page) {

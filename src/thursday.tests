@@ -20,12 +20,6 @@ fn with_dated_photograph(number: Int, street: Str) -> Player {
   player
 }
 
-fn Player.notebook(edit self) -> Text {
-  screen = prose(@press("n"))
-  _ = @press(" ")
-  screen
-}
-
 // Shows her the paragraph of that date that has these words, and returns the screen.
 fn Player.show_her(edit self, date: Str, words: Str) -> Text {
   issue = issue_of(date)

@@ -343,6 +343,31 @@ pub fn Player.meeting(patron: Patron, take reel: Reel, size: (Int, Int) = (80, 2
   Player { state, session: ui.Session.new(size) }
 }
 
+// Begins at the reader, on reel 1.
+pub fn helping(patron: Patron) -> Player {
+  var player = Player.meeting(patron, Reel.new(1))
+  _ = player.press(" ")
+  player
+}
+
+pub fn Player.notebook(edit self) -> Text {
+  screen = prose(@press("n"))
+  _ = @press(" ")
+  screen
+}
+
+// Winds in one go, so that no other headline comes into view, and returns the screen.
+pub fn Player.wind_to(edit self, date: Str) -> Text {
+  @state.act(:wind(issue_of(date) - @state.afternoon.issue))
+  prose(@press(""))
+}
+
+// Goes by the page's own numbering, from 1, and returns the screen.
+pub fn Player.show_paragraph(edit self, date: Str, page: Page, number: Size) -> Text {
+  _ = @wind_to(date)
+  prose(@press(keys_for(:zoom_in(page)) + keys_for(:show(number - 1))))
+}
+
 test "the help explains dating and naming, and on Thursday that needs no scrolling" {
   var monday = Player.new(1), thursday = Player.on_thursday(Reel.new(1))
   expect monday.press("?").contains("Thinking is free.")

@@ -1,0 +1,42 @@
+// What the game tells a player on reel 1, played at the keyboard.
+import ./view { Player, helping }
+
+const no_closer = "but it gets us no closer than we were.”"
+const the_week = "It closed in the week of April 16, 1943. Try those town notes."
+
+fn Player.show_thanks(edit self) -> Text { @show_paragraph("April 23, 1943", :town_notes, 1) }
+fn Player.show_memory(edit self) -> Text { @show_paragraph("April 28, 1950", :town_notes, 4) }
+
+test "once she knows the week, a memory is no clue" {
+  var player = helping(:okafor)
+  expect player.show_thanks().contains(the_week)
+  expect player.show_memory().contains("“That's our hardware store, {no_closer}")
+  expect player.wind_to("January 7, 1944").contains("“That's our hardware store, {no_closer}")
+  expect player.state.afternoon.clues.size == 1
+}
+
+test "nor is it one once she knows the year" {
+  var player = helping(:okafor)
+  _ = player.show_paragraph("March 5, 1943", :advertisements, 4)
+  _ = player.show_paragraph("October 15, 1943", :advertisements, 1)
+  expect player.notebook().contains("Closed March 12, 1943 to October 8, 1943")
+  expect player.show_memory().contains("“That's our hardware store, {no_closer}")
+}
+
+test "while the year is in doubt, a memory sends her to the headline for it" {
+  var player = helping(:okafor)
+  _ = player.show_paragraph("October 15, 1943", :advertisements, 1)
+  expect player.notebook().contains("Closed October 17, 1941 to October 8, 1943")
+  expect player.show_memory().contains("Find that headline.”")
+  expect player.wind_to("January 7, 1944").contains("the year to search is 1943.”")
+  expect player.notebook().contains("(41 issues)")
+}
+
+test "if she has learned the week since she asked for a headline, it gets the week again" {
+  var player = helping(:okafor)
+  expect player.show_memory().contains("Find that headline.”")
+  _ = player.show_thanks()
+  expect player.wind_to("January 7, 1944").contains("{the_week}”")
+  expect player.state.afternoon.clues.size == 3
+  expect player.notebook().count(the_week) == 2 and player.notebook().contains("{the_week} Space")
+}
