@@ -1,7 +1,7 @@
 // What the clues so far say about when a shop closed. The code here knows only what's printed, and
 // how long each kind of news runs. The town appears in its claims alone, which say that no clue
 // ever rules out the true week.
-import ./calendar { Issue, first_week_of, last_issue, last_week_of, weeks_in, year_of }
+import ./calendar { Issue, Year, first_week_of, last_issue, last_week_of, weeks_in, year_of }
 import ./news { News, Years }
 import ./paper { Notice }
 import ./questions { Photograph, Question, Sighting }
@@ -265,6 +265,22 @@ pub proof fn no_notice_misleads(
 pub proof fn no_headline_misleads(findings: Findings, town: Town, shop: Shop, landmark: Landmark) {
   require town.landmarks.has(landmark), findings.are_right(town, shop)
   claim findings.with_headline(landmark).are_right(town, shop)
+}
+
+// Once the span is within one year, no paragraph starts a search for a headline, and a memory is no
+// clue at all.
+pub proof fn no_known_year_is_sought(
+  findings: Findings,
+  town: Town,
+  shop: Shop,
+  notice: Notice,
+  issue: Issue,
+  year: Year,
+) {
+  require town.shops.has(shop), findings.are_right(town, shop), paper.agrees(notice, town, issue)
+  require first_week_of(year) <= findings.earliest, findings.latest <= last_week_of(year)
+  claim findings.with_notice(notice, issue).lead == findings.lead
+  claim if notice is :about(_, :memory(_, _)) { findings.with_notice(notice, issue) == findings }
 }
 
 // She never gives a photograph the wrong date, nor names a shop that wasn't there that week.

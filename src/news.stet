@@ -73,11 +73,12 @@ pub spec fn is_true(news: News, town: Town, shop: Shop, issue: Issue) -> Bool {
       fate == shop.fate and shop.is_open(issue) and shop.closed <= issue + portent_run
     :farewell(fate) => fate == shop.fate and issue == shop.closed
     :thanks(weeks) => issue == shop.closed + weeks
-    :memory(work, years_after) => shop.closed < issue and any landmark in town.landmarks {
-      landmark.work == work
-        and landmark.opened <= issue
-        and year_of(shop.closed) == year_of(landmark.opened) + years_after
-    }
+    :memory(work, years_after) => year_of(shop.closed) < year_of(issue)
+      and any landmark in town.landmarks {
+        landmark.work == work
+          and landmark.opened <= issue
+          and year_of(shop.closed) == year_of(landmark.opened) + years_after
+      }
   }
 }
 

@@ -183,6 +183,59 @@ test "no paragraph on a reel makes her send the player the wrong way" {
   expect wrong_words(Reel.new(each(0, 1, 2, 106, 295))) == []
 }
 
+// Returns every clue that the shop's news in these issues and the town's openings can give, in
+// whatever order they're seen.
+fn clues_in_any_order(town: Town, question: Question, issues: [Int]) -> List<Clue> {
+  shop = question.shop_in(town)
+  var states: List<Findings> = [Findings.new(question)], clues = List<Clue>(), next = 0
+  while next < states.size {
+    known = copy states[next]
+    var tried = town.landmarks.map(one => Clue {
+      issue: one.opened,
+      evidence: :headline(one),
+      findings: known.with_headline(one),
+    })
+
+    for issue in issues {
+      for item in news.about(town, shop, issue) {
+        notice: Notice = :about(shop.firm, item)
+        tried.push(Clue {
+          issue,
+          evidence: :notice(notice),
+          findings: known.with_notice(notice, issue),
+        })
+      }
+    }
+
+    tried.retain(clue => clue.findings != known)
+    for clue in tried { states.push_unique(clue.findings) }
+    clues += tried
+    next += 1
+  }
+
+  clues
+}
+
+test "in any order of clues, she never asks for a year that she knows, nor gives one for a week" {
+  (first, last) = (calendar.first_week_of(1939), calendar.last_week_of(1939))
+  closed = each(first, first + 1, first + 20, last - 13, last)
+  town = Town { ..sample.millbrook, shops: [Shop { ..bakery, closed }] }
+  issues = [first - 2, first - 1, closed - 1, closed + 1, last + 1, last + 2, last + 200]
+  clues = clues_in_any_order(town, bakery_question, issues)
+  expect clues.any(clue => deduction(clue).contains("headline"))
+
+  for clue in clues {
+    (words, known) = (deduction(clue), clue.findings)
+    if calendar.date_of(known.earliest).year == calendar.date_of(known.latest).year {
+      expect not words.contains("headline")
+    }
+
+    if known.issues_left() == 1 and words.contains("year") {
+      expect words.contains("the week of {long_date(closed)}")
+    }
+  }
+}
+
 test "a paragraph that's no help gets no directions" {
   reel = Reel.new(1)
   case = reel.cases[0]
