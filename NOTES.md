@@ -22,6 +22,8 @@
 9. Pressing f never changes the clock, the film, the open page or what the patron knows.
 10. It never moves the mark to a paragraph about anything but her shop, and never says "No mention on
     this page" of a page that has one.
+11. A patron never starts a search for a headline to learn a year that she already knew, and never
+    names just a year when she knows the week.
 
 ## Other rules
 - The reel has every Friday from 1920 to 1959.
@@ -30,6 +32,10 @@
 - From Monday to Wednesday, the shop has moved exactly once, its patron knows only the first
   address, and the film starts at her date.
 - Only the opening satisfies "Find that headline", or dates the photograph. A birthday doesn't.
+- Once the span is within one calendar year, a memory of her shop is no clue. If the memory's own
+  date is what brings it within one, she says "Look earlier" and asks for no headline, though she
+  still notes that headline if it comes into view.
+- If the span is one issue once she has seen a memory's headline, she and the notebook give the week.
 - Mrs. Calloway says "Find that headline" even of the photograph's own public work.
 - "The year after" and "2 years before" count calendar years. So does the age of a public work, and
   a December birthday that's printed in January gives its year.

@@ -22,6 +22,9 @@ pub type Findings {
   pub readonly last_address: Address? = none,
   pub readonly lead: Lead = :unknown,
 }
+  // The span never reaches beyond the reel.
+  claim @earliest >= 0 and @latest <= last_issue
+
   // Nothing is traced until the shop has a name.
   claim @progress is :named(_) or (@lead is :unknown and @last_address is none)
 
@@ -79,6 +82,10 @@ pub fn Findings.firm(self) -> read Firm? {
 }
 
 pub fn Findings.issues_left(self) -> Int { @latest - @earliest + 1 }
+
+pub fn Findings.knows_the_year(self) -> Bool {
+  @earliest <= @latest and year_of(@earliest) == year_of(@latest)
+}
 
 spec fn is_enough_to_name(item: News, issue: Issue, address: Address, taken: Issue) -> Bool {
   match item {
@@ -151,7 +158,8 @@ fn Findings.with_own_news(self, ours: Sighting, item: News, issue: Issue) -> Fin
     :thanks(weeks) => @not_before(issue - weeks).not_after(issue - weeks)
     :to_let(_, none) => @not_before(issue - news.to_let_run).not_after(issue - 1)
     :memory(work, years_after) => {
-      lead: Lead = if @lead is :unknown { :open(work, years_after) } else { @lead }
+      needs_a_lead = @lead is :unknown and not @knows_the_year()
+      lead: Lead = if needs_a_lead { :open(work, years_after) } else { @lead }
       Findings { ..@not_after(issue - 1), lead }
     }
   }

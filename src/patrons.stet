@@ -90,6 +90,7 @@ pub spec fn fits(clue: Clue, closed: Week) -> Bool {
   known = clue.findings
   match clue.evidence {
     :headline(_) if known.progress is :dated(_, _) => clue.issue < closed
+    :headline(_) if known.earliest == known.latest => closed == known.earliest
     :headline(_) => year_of(known.earliest) == year_of(closed)
     :notice(:about(firm, item)) if firm == known.firm() => match item {
       :portent(_) => clue.issue < closed <= clue.issue + 13
@@ -113,6 +114,7 @@ pub fn deduction(clue: Clue) -> Text {
   known = clue.findings
   match clue.evidence {
     :headline(_) if known.progress is :dated(photograph, _) => "That dates the photograph. Now find a notice that puts a shop at {photograph.address} that week. Look in that issue or later."
+    :headline(landmark) if known.issues_left() == 1 => "The {landmark.work.title} opened in {year_of(landmark.opened)}, and just one issue is left for our shop. {week_to_try(known)}"
     :headline(landmark) => "The {landmark.work.title} opened in {year_of(landmark.opened)}, so the year to search is {year_of(known.earliest)}."
     :notice(:about(firm, item)) if firm == known.firm() => {
       naming = if clue.names_the_shop {
@@ -146,13 +148,19 @@ fn from_own_news(item: News, known: Findings) -> Text {
     }
     :portent(_) => "Still in business, but something's afoot. Look a little later."
     :farewell(_) => "The answer itself."
-    :thanks(_) => "It closed in the week of {long_date(known.earliest)}. Try those town notes."
+    :thanks(_) => week_to_try(known)
     :to_let(address, none) => "Gone, and {address} still empty. Look a little earlier."
     :memory(work, years_after) => {
-      advice = if known.lead is :open(_, _) { "Find that headline." } else { "Look earlier." }
+      // The memory's own date can be what brings the span within a year.
+      needs_headline = known.lead is :open(_, _) and not known.knows_the_year()
+      advice = if needs_headline { "Find that headline." } else { "Look earlier." }
       "It closed {wording.year_by_landmark(work, years_after)}. {advice}"
     }
   }
+}
+
+fn week_to_try(known: Findings) -> Text {
+  "It closed in the week of {long_date(known.earliest)}. Try those town notes."
 }
 
 // Says why a paragraph is no help.

@@ -56,13 +56,15 @@ fn is_good_advice(words: Str, issue: Issue, town: Town, shop: Shop) -> Bool {
   if words == "The answer itself." { return weeks_ahead == 0 }
 
   year = calendar.date_of(shop.closed).year
-  words == "It closed in the week of {long_date(shop.closed)}. Try those town notes."
-    or town.landmarks.any(landmark => {
-      opened = calendar.date_of(landmark.opened).year
-      when = wording.year_by_landmark(landmark.work, year - opened)
-      words == "It closed {when}. Find that headline."
-        or words == "The {landmark.work.title} opened in {opened}, so the year to search is {year}."
-    })
+  week = "It closed in the week of {long_date(shop.closed)}. Try those town notes."
+  words == week or town.landmarks.any(landmark => {
+    opened = calendar.date_of(landmark.opened).year
+    when = wording.year_by_landmark(landmark.work, year - opened)
+    opening = "The {landmark.work.title} opened in {opened}"
+    words == "It closed {when}. Find that headline."
+      or words == "{opening}, so the year to search is {year}."
+      or words == "{opening}, and just one issue is left for our shop. {week}"
+  })
 }
 
 // Whether what she says of the shops, before the advice, is so. She may be unaware of a move that
@@ -105,7 +107,7 @@ fn has_true_reasons(words: Str, issue: Issue, town: Town, shop: Shop, is_unaware
 }
 
 // What she might know by the time that she's shown a paragraph: nothing, only the new address, only
-// the name, only a memory, or whatever she knows at some point along the trail.
+// the name, a memory with or without the week, or whatever she knows at some point along the trail.
 fn states_of_knowledge(town: Town, case: Case, shop: Shop) -> List<Findings> {
   var states: List<Findings> = [Findings.new(case.question)]
   named = sample.once_named(town, case.question)
@@ -117,7 +119,8 @@ fn states_of_knowledge(town: Town, case: Case, shop: Shop) -> List<Findings> {
 
   states.push_unique(named)
   for item in news.about(town, shop, last_issue) {
-    states.push(named.with_notice(:about(shop.firm, item), last_issue))
+    remembered = named.with_notice(:about(shop.firm, item), last_issue)
+    states += [remembered, remembered.with_notice(:about(shop.firm, :thanks(1)), shop.closed + 1)]
   }
 
   played = trail.follow(town, case.question, case.time_allowed, case.trail)
@@ -230,8 +233,8 @@ test "in any order of clues, she never asks for a year that she knows, nor gives
       expect not words.contains("headline")
     }
 
-    if known.issues_left() == 1 and words.contains("year") {
-      expect words.contains("the week of {long_date(closed)}")
+    if known.issues_left() == 1 {
+      expect not words.contains("year") or words.contains("the week of {long_date(closed)}")
     }
   }
 }
