@@ -1,5 +1,5 @@
 // What the game tells a player on reel 1, played at the keyboard.
-import ./view { Player, helping }
+import ./view { Player, helping, prose }
 
 const no_closer = "but it gets us no closer than we were.”"
 const the_week = "It closed in the week of April 16, 1943. Try those town notes."
@@ -39,4 +39,19 @@ test "if she has learned the week since she asked for a headline, it gets the we
   expect player.wind_to("January 7, 1944").contains("{the_week}”")
   expect player.state.afternoon.clues.size == 3
   expect player.notebook().count(the_week) == 2 and player.notebook().contains("{the_week} Space")
+}
+
+test "the help says how an afternoon is lost, with no scrolling" {
+  var player = helping(each(:ellery, :calloway))
+  expect prose(player.press("?")).contains(
+    "Winding, zooming in or showing a paragraph without enough time ends the afternoon. The answer can still be shown with no time left."
+  )
+}
+
+test "with no time left and the answer marked, Enter wins and a loses" {
+  (key, verdict): (Str, Str) = each(("\r", "0 min to spare"), ("a", "The library is closing"))
+  var player = helping(:ellery)
+  _ = player.wind_to("June 26, 1936")
+  expect player.press("at".repeat(23) + "f").contains("· 0 min left")
+  expect player.press(key).contains(verdict)
 }
