@@ -1,4 +1,6 @@
 // What the game tells a player on reel 1, played at the keyboard.
+import ./afternoon { Action }
+import ./patrons { Patron }
 import ./view { Player, helping, prose }
 
 const no_closer = "but it gets us no closer than we were.”"
@@ -54,4 +56,25 @@ test "with no time left and the answer marked, Enter wins and a loses" {
   _ = player.wind_to("June 26, 1936")
   expect player.press("at".repeat(23) + "f").contains("· 0 min left")
   expect player.press(key).contains(verdict)
+}
+
+// A new kind of action has to be given a row here, and a choice in the test below.
+table name_in_help(action: Action) -> Str {
+  :wind(_)    => "winding"
+  :zoom_in(_) => "zooming in"
+  :zoom_out   => "zooming out"
+  :show(_)    => "showing a paragraph"
+}
+
+test "each afternoon's help warns of just the actions that can end it" {
+  action: Action = each(:wind(1), :zoom_in(:advertisements), :zoom_out, :show(0))
+  var player = helping(each(Patron.all))
+  while player.state.afternoon.time_left > 0s { _ = player.press("at") }
+  sentences = prose(player.press("?")).lower_ascii()
+  is_warned_of = sentences.split('.').any(
+    sentence => sentence.contains(name_in_help(action)) and sentence.contains("ends the afternoon")
+  )
+
+  player.state.act(action)
+  expect is_warned_of == (player.state.afternoon.outcome == :out_of_time)
 }
