@@ -81,6 +81,9 @@ fn help_with_keys() {
     entry("f", "Mark the page's next mention of her shop, once it's named.")
     entry("Enter", "Show her the paragraph. The answer wins, and takes no time.")
     entry("n", "Look at your notebook.")
+    ui.text(
+      "Winding, zooming in or showing a paragraph without enough time ends the afternoon. The answer can still be shown with no time left."
+    )
   })
 }
 
