@@ -78,3 +78,22 @@ test "each afternoon's help warns of just the actions that can end it" {
   player.state.act(action)
   expect is_warned_of == (player.state.afternoon.outcome == :out_of_time)
 }
+
+test "she knows her shop's addresses, even from a stranger who has left them" {
+  var player = helping(:okafor)
+  _ = player.show_paragraph("January 23, 1942", :advertisements, 6)
+  expect player.show_paragraph("November 19, 1948", :advertisements, 1)
+    .contains("Dvorak's Flowers had taken its last address")
+
+  right_address = "“That's the right address, {no_closer}"
+  expect prose(player.press("\r")).contains(right_address)
+  expect player.show_paragraph("May 11, 1956", :advertisements, 1).contains(right_address)
+  expect player.show_paragraph("May 11, 1956", :advertisements, 4).contains(right_address)
+  expect player.show_paragraph("May 11, 1956", :town_notes, 4).contains(right_address)
+  expect player.show_paragraph("October 4, 1946", :advertisements, 1).contains(
+    "“That's the old address. But the hardware store moved, you know, so a stranger there proves nothing.”"
+  )
+  expect player.show_paragraph("November 5, 1948", :town_notes, 5)
+    .contains("“I can't see what Dvorak's Flowers tells us")
+  expect player.notebook().contains("(355 issues)") and player.state.afternoon.clues.size == 2
+}
