@@ -259,6 +259,49 @@ test "a paragraph that's no help gets no directions" {
   }
 }
 
+// Returns how she should begin to dismiss a shop of another trade, going by the printed words
+// alone.
+fn start_of_dismissal(printed: Str, known: Findings, asked_about: Address) -> Text {
+  if known.last_address is some(last) and " {printed}".contains(" {last}") {
+    "That's the right address"
+  } else if not " {printed}".contains(" {asked_about}") {
+    "I can't see"
+  } else if known.question is :photograph(_) and known.last_address is none {
+    "That's the photograph's address"
+  } else {
+    "That's the old address"
+  }
+}
+
+test "she speaks of her shop's address just when a stranger's paragraph prints it" {
+  set_time_limit(120s)
+  reel = Reel.new(u32(each(0..3)))
+  town = reel.town
+  var printed = Map<Text, (Firm, News, Issue)>(), starts = Set<Text>()
+  for issue in 0..=last_issue {
+    for shop in town.shops {
+      for item in news.about(town, shop, issue) {
+        printed[wording.paragraph(:about(shop.firm, item), issue).body] = (shop.firm, item, issue)
+      }
+    }
+  }
+
+  for case in reel.cases {
+    for known in states_of_knowledge(town, case, case.question.shop_in(town)) {
+      :named(ours) = known.progress else continue
+      for words, (firm, item, issue) in printed {
+        if firm.trade == ours.firm.trade { continue }
+
+        start = start_of_dismissal(words, known, ours.address)
+        expect dismissal(:about(firm, item), issue, known).starts_with(start)
+        starts.add(start)
+      }
+    }
+  }
+
+  expect starts.size == 4
+}
+
 test "with a photograph, she asks first for its date and then for its shop" {
   undated = Findings.new(bakery_photograph)
   request =
