@@ -24,6 +24,8 @@
     this page" of a page that has one.
 11. A patron never starts a search for a headline to learn a year that she already knew, and never
     names just a year when she knows the week.
+12. She never says that she can't see what a paragraph tells us if it prints the address in her
+    question, or the last address that she knows.
 
 ## Other rules
 - The reel has every Friday from 1920 to 1959.
@@ -44,7 +46,10 @@
   the patron says "Look here or earlier".
 - A newcomer points back even when it moves on or closes. A memory of it doesn't, since that might
   be of an earlier shop.
-- "A little later" is within ten weeks, and "a little earlier" within two years. The gauge and the
+- Once her shop is named, a paragraph about another trade that's no news gets "That's the right
+  address" if it prints the last address that she knows, and otherwise her words for a stranger if it
+  prints the one in her question. Either counts whether that shop trades there or has left.
+ within ten weeks, and "a little earlier" within two years. The gauge and the
   notebook take her at her word.
 - An issue has one headline. A public work's opening comes first, then world news, and then the
   birthday of a work. Of two works that share a birthday, only the newer is named.

@@ -23,6 +23,16 @@ pub type News =
   | thanks(weeks_since_closing: Weeks)
   | memory(work: PublicWork, years_after: Years)  // It closed this long after the work opened.
 
+// Its shop may be trading at the address, or may have left it.
+pub fn News.gives_address(self, address: Address) -> Bool {
+  match self {
+    :advertisement(one, _, other) | :to_let(one, other) => one == address or other == address
+    :removal(from, to) => from == address or to == address
+    :opening(at) | :anniversary(at, _) => at == address
+    :portent(_) | :farewell(_) | :thanks(_) | :memory(_, _) => false
+  }
+}
+
 // Whether no shop has had the address from the end of this stay until this issue.
 fn has_stood_empty(town: Town, stay: Stay, issue: Issue) -> Bool {
   // An address is never offered while a shop trades there, nor called empty since before one did.

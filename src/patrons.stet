@@ -168,7 +168,7 @@ pub fn dismissal(notice: Notice, issue: Issue, known: Findings) -> Text {
   match known.progress {
     :undated(photograph) => "I can make nothing of that yet. {request_for_date(photograph)}"
     :dated(photograph, taken) => why_unnamed(notice, issue, photograph.address, taken)
-    :named(ours) => why_no_closer(notice, issue, known, ours)
+    :named(ours) => why_no_closer(notice, known, ours)
   }
 }
 
@@ -185,21 +185,20 @@ fn why_unnamed(notice: Notice, issue: Issue, address: Address, taken: Issue) -> 
   "{reason} Who was at {address} on {long_date(taken)}?"
 }
 
-fn why_no_closer(notice: Notice, issue: Issue, known: Findings, ours: Sighting) -> Text {
+fn why_no_closer(notice: Notice, known: Findings, ours: Sighting) -> Text {
   shop = ours.firm.trade.noun
   :about(firm, item) = notice else return "How nice. But what has it to do with the {shop}?"
-  address = findings.trading_address(item, issue)
   knows_that_it_moved = known.question is :sighting(_) or known.last_address is not none
 
   if firm == ours.firm {
     "That's our {shop}, but it gets us no closer than we were."
   } else if firm.trade == ours.firm.trade {
     "That {shop} was before or after ours, but it gets us no closer than we were."
-  } else if address is not none and address == known.last_address {
+  } else if known.last_address is some(address) and item.gives_address(address) {
     "That's the right address, but it gets us no closer than we were."
-  } else if address == ours.address and knows_that_it_moved {
+  } else if item.gives_address(ours.address) and knows_that_it_moved {
     "That's the old address. But the {shop} moved, you know, so a stranger there proves nothing."
-  } else if address == ours.address {
+  } else if item.gives_address(ours.address) {
     "That's the photograph's address. But the {shop} may have moved, so a stranger there proves nothing."
   } else {
     "I can't see what {firm.name()} tells us about the {shop}."
