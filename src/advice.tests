@@ -1,6 +1,7 @@
 // What the game tells a player on reel 1, played at the keyboard.
 import ./afternoon { Action }
 import ./patrons { Patron }
+import ./reel { Reel }
 import ./view { Player, helping, prose }
 
 const no_closer = "but it gets us no closer than we were.”"
@@ -96,4 +97,31 @@ test "she knows her shop's addresses, even from a stranger who has left them" {
   expect player.show_paragraph("November 5, 1948", :town_notes, 5)
     .contains("“I can't see what Dvorak's Flowers tells us")
   expect player.notebook().contains("(355 issues)") and player.state.afternoon.clues.size == 2
+}
+
+test "a win in a week that she already knew still ends its list with the answer" {
+  var player = helping(:okafor)
+  _ = player.show_memory()
+  _ = player.show_thanks()
+  _ = player.wind_to("January 7, 1944")
+  screen = player.show_paragraph("April 16, 1943", :town_notes, 6)
+  expect screen.contains("How you found it")
+  expect screen.contains("{the_week} Apr 16 1943 The answer itself. Space")
+}
+
+test "the list after a loss ends with the answer" {
+  (patron, ending): (Patron, Str) = each(
+    (:ellery, "Look later. Jun 26 1936"),
+    (:okafor, "Apr 16 1943"),
+    (:winslow, "Jan 29 1932"),
+    (:calloway, "Nov 5 1948"),
+  )
+  var player = Player.meeting(patron, Reel.new(1), (100, 50))
+  (_, some(list)) =
+    player.press(" " + "at".repeat(25)).cut_text("One way to find it") else panic("there's no list")
+  expect prose(list).contains("{ending} The answer itself. Space")
+  expect list.count("The answer itself.") == 1
+  if patron == :ellery {
+    expect list.lines().count(line => line.contains(" 19")) == 11
+  }
 }
