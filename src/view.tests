@@ -328,15 +328,18 @@ pub fn Player.on_thursday(take reel: Reel, size: (Int, Int) = (80, 24)) -> Playe
   Player.meeting(:calloway, reel, size)
 }
 
+fn use_up_the_time(edit state: App) {
+  while state.screen != :verdict {
+    state.act(:zoom_out)
+    state.act(:zoom_in(:town_notes))
+  }
+}
+
 // Begins at this patron's question, having lost the afternoons before hers.
 pub fn Player.meeting(patron: Patron, take reel: Reel, size: (Int, Int) = (80, 24)) -> Player {
   var state = App.new(reel)
   while state.patron() != patron {
-    while state.screen != :verdict {
-      state.act(:zoom_out)
-      state.act(:zoom_in(:town_notes))
-    }
-
+    use_up_the_time(edit state)
     state.go_on()
   }
 
@@ -386,6 +389,37 @@ test "a win with no clues has no list of them" {
   player.state.act(:wind(shop.closed - 1044))  // in one go, so as not to stop at the opening
   screen = player.press(" t{keys_for(:show(index))}")
   expect screen.contains("to spare") and not screen.contains("How you found it")
+}
+
+test "wherever a player leaves the trail, to win or to lose, the list ends with the one answer" {
+  (reel, patron, wins) = (Reel.new(u32(each(1..4))), each(Patron.all), each(true, false))
+  var player = Player.meeting(patron, reel, (100, 60))
+  shop = player.state.case().question.shop_in(reel.town)
+  answer = paper.read(reel.town, shop.closed, :town_notes)
+      .find(:about(shop.firm, :farewell(shop.fate)))
+    else panic("it isn't reported")
+
+  for action in copy player.state.case().trail {
+    var leaver = copy player
+    if wins {
+      leaver.state.act(:wind(shop.closed - leaver.state.afternoon.issue))
+      leaver.state.act(:zoom_in(:town_notes))
+      leaver.state.act(:show(answer))
+    } else {
+      use_up_the_time(edit leaver.state)
+    }
+
+    screen = prose(leaver.look())
+    if wins and leaver.state.afternoon.findings.date() is none {
+      expect screen.contains("to spare") and not screen.contains("How you found it")
+    } else {
+      expect screen.contains(if wins { "How you found it" } else { "One way to find it" })
+      expect screen.contains(prose("{calendar.short_date(shop.closed)} The answer itself. Space"))
+      expect screen.count("The answer itself.") == 1
+    }
+
+    player.state.act(action)
+  }
 }
 
 test "f's message outlasts the film's motion, a wait and a narrower window" {
