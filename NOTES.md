@@ -61,6 +61,8 @@
 - The gauge and the notebook take in only what the patron is shown, and the opening of a public
   work that she's waiting for. "Moved to" is filled in only from a notice that has the shop in
   business there.
+- "How you found it" and "One way to find it" end with the closing's date and "The answer itself.",
+  just once. A Thursday that's won before the photograph is dated has no list.
 - The summary's best verdict is for four of four.
 - Nothing is saved.
 

@@ -8,7 +8,7 @@ import ./front_page
 import ./patrons { Patron }
 import ./stories
 import ./styles
-import ./town { Firm }
+import ./town { Firm, Shop }
 import ./trail
 
 fn heading(text: Str) { ui.text(text, style: styles.accent) }
@@ -145,13 +145,22 @@ pub fn verdict(state: App) {
     ui.text("{state.patron().title} reads it twice. “{story.reaction}”")
 
     // There are none if the answer was shown before the photograph was dated.
-    if not state.afternoon.clues.is_empty() { clue_list("How you found it", state.afternoon.clues) }
+    clues = state.afternoon.clues
+    if not clues.is_empty() { way_to_answer("How you found it", clues, shop) }
   } else {
-    clue_list(
-      "One way to find it",
-      trail.follow(town, case.question, case.time_allowed, case.trail).clues,
-    )
+    clues = trail.follow(town, case.question, case.time_allowed, case.trail).clues
+    way_to_answer("One way to find it", clues, shop)
   }
+}
+
+// The answer is among the clues only if it narrowed the span.
+fn way_to_answer(title: Str, clues: [Clue], shop: Shop) {
+  ui.column(() => {
+    clue_list(title, clues)
+    if not clues.any(clue => clue.evidence == :notice(:about(shop.firm, :farewell(shop.fate)))) {
+      entry(short_date(shop.closed), patrons.on_the_answer)
+    }
+  })
 }
 
 fn clue_list(title: Str, clues: [Clue]) {

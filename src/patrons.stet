@@ -136,6 +136,8 @@ pub fn deduction(clue: Clue) -> Text {
   }
 }
 
+pub const on_the_answer = "The answer itself."
+
 fn from_own_news(item: News, known: Findings) -> Text {
   match item {
     :advertisement(address, _, _)
@@ -147,7 +149,7 @@ fn from_own_news(item: News, known: Findings) -> Text {
       "Still in business, {moved} {address}. Look later."
     }
     :portent(_) => "Still in business, but something's afoot. Look a little later."
-    :farewell(_) => "The answer itself."
+    :farewell(_) => on_the_answer
     :thanks(_) => week_to_try(known)
     :to_let(address, none) => "Gone, and {address} still empty. Look a little earlier."
     :memory(work, years_after) => {
