@@ -181,3 +181,27 @@ test "along her trail, all that she says is on the screen, at any width from 40 
 
   expect player.state.afternoon.outcome == :answered
 }
+
+fn dated_on_reel(number: u32, date: Str) -> Player {
+  var player = Player.on_thursday(Reel.new(number))
+  _ = player.press(" ")
+  expect player.wind_to(date).contains("“{date}. That dates the photograph.")
+  player
+}
+
+test "a sixth anniversary that counts back to the issue after the photograph's names no shop" {
+  var player = dated_on_reel(485, "May 16, 1941")
+  expect player.show_paragraph("May 23, 1947", :town_notes, 4).contains(
+    "“That shop was there after the photograph, but it may have come since. Who was at 2 Front Street on May 16, 1941?”"
+  )
+  expect player.notebook().contains("Name ?")
+
+  (date, number): (Str, Size) = each(("May 16, 1947", 2), ("May 22, 1942", 3))
+  expect player.show_paragraph(date, :town_notes, number).contains("So it's Abbott's Cycles!")
+}
+
+test "nor does such a seventeenth" {
+  var player = dated_on_reel(6614, "September 1, 1933")
+  expect player.show_paragraph("September 8, 1950", :town_notes, 7).contains("may have come since")
+  expect player.notebook().contains("Name ?")
+}
