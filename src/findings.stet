@@ -87,12 +87,19 @@ pub fn Findings.knows_the_year(self) -> Bool {
   @earliest <= @latest and year_of(@earliest) == year_of(@latest)
 }
 
+// Whether the same month and day, that many years earlier, is before the issue after the
+// photograph's. A missing February 29 sorts as the 28th does, since no issue can fall between them.
+spec fn counts_back_to(issue: Issue, years: Years, taken: Issue) -> Bool {
+  (printed, next) = (calendar.date_of(issue), calendar.date_of(taken + 1))
+  (printed.year - years, printed.month, printed.day) < (next.year, next.month, next.day)
+}
+
 spec fn is_enough_to_name(item: News, issue: Issue, address: Address, taken: Issue) -> Bool {
   match item {
     :advertisement(at, since, _) =>
       at == address and (issue == taken or (issue > taken and since < year_of(taken)))
     :anniversary(at, years) =>
-      at == address and (issue == taken or taken < issue <= taken + weeks_in(years))
+      at == address and (issue == taken or (issue > taken and counts_back_to(issue, years, taken)))
     :opening(at) | :removal(_, at) | :to_let(_, some(at)) => at == address and issue == taken
     else => false
   }

@@ -1,3 +1,4 @@
+import time
 import ./reel { Reel }
 import ./wording
 import ./sample {
@@ -203,4 +204,26 @@ test "the photograph's own year isn't early enough, even if it was taken in that
   known = undated.with_headline(Landmark { ..bridge, opened: week })
   expect known.with_notice(:about(bakery.firm, :advertisement(river_road, 1938, none)), week + 1)
     == known
+}
+
+test "for a photograph of any week, an anniversary names the shop just when the calendar says so" {
+  var leap_days = 0
+  for taken in 0..=last_issue {
+    known = undated.with_headline(Landmark { ..bridge, opened: taken })
+    for years in 1..=40 {
+      for offset in -2..=2 {
+        issue = Issue.of(taken + weeks_in(years) + offset) else break
+        printed = calendar.date_of(issue)
+        year = printed.year - years
+        same_day = time.Date.of(year, printed.month, printed.day)
+        if same_day is none { leap_days += 1 }
+
+        day = same_day else time.Date { year, month: 2, day: 28 }
+        learned = known.with_notice(:about(bakery.firm, :anniversary(river_road, years)), issue)
+        expect (learned.firm() is not none) == (day < calendar.date_of(taken + 1))
+      }
+    }
+  }
+
+  expect leap_days > 0
 }
