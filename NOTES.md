@@ -26,6 +26,7 @@
     names just a year when she knows the week.
 12. She never says that she can't see what a paragraph tells us if it prints the address in her
     question, or the last address that she knows.
+13. An anniversary names the shop just when a player with a calendar would say that it does.
 
 ## Other rules
 - The reel has every Friday from 1920 to 1959.
@@ -76,7 +77,9 @@
   issue, or is a later advertisement whose "since" year is before the photograph's, or a later
   anniversary that counts back to that week or earlier. That paragraph is an ordinary clue too.
   Nothing else names it or narrows the span, and what she turned down counts only if it's shown again.
-- She takes an address as the shop's last only from a paragraph that says it moved there, or has it
+- An anniversary counts back to the same month and day, with February 28 for a February 29 that's
+  missing. That day has to be before the issue after the photograph's.
+ the shop's last only from a paragraph that says it moved there, or has it
   trading somewhere new after the photograph. Until then a stranger at any address proves nothing.
 - The report of the right shop's closing wins, even before dating or naming.
 - The photograph is chosen last, so a reel has the town and the first three questions that it would

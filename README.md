@@ -58,8 +58,8 @@ tested:
 - A photograph is never given the wrong date, nor the name of any shop but the one that was at its
   address that week.
 - Until it's dated, no paragraph changes what she knows. After that, each of the three kinds of
-  paragraph above names the shop, and until one has, no other tells her anything. The game's count
-  of an anniversary can be a week more generous than the calendar's (see REVIEWS.md).
+  paragraph above names the shop, and until one has, no other tells her anything. An anniversary is
+  counted back by the real calendar.
 
 **The clues**
 - Whatever you do, the clues never rule out the issue with the answer.

@@ -40,6 +40,26 @@ pub fn date_of(week: Week) -> time.Date {
   first_friday.plus_days(7 * week) else panic("every Week is in the twentieth century")
 }
 
+// Whether the issue's month and day, that many years earlier, falls in the week of `target` or
+// before it. February 28 stands for a February 29 that's missing.
+pub fn counts_back_to(issue: Issue, years: Int, target: Issue) -> Bool {
+  require -100 <= years <= 100
+
+  // The paper counts anniversaries in weeks, and the calendar never reaches further back than that.
+  claim if result and years >= 0 { issue - weeks_in(years) <= target }
+
+  day = date_of(issue).plus_months(-12 * years) else panic("it's within a century of the reel")
+  proof time.date_round_trip_from_day(first_friday.day_number() + 7 * issue)
+  proof time.date_round_trip_from_day(first_friday.day_number() + 7 * (target + 1))
+  proof time.epoch_day_is_monotonic(day, date_of(target + 1))
+  prove first_year <= date_of(issue).year <= last_year
+  prove if years >= 0 {
+    4 * (date_of(issue).day_number() - day.day_number()) <= 1461 * years + 3
+  }
+
+  day < date_of(target + 1)
+}
+
 pub type Season = winter | spring | summer | fall
 
 pub fn season_of(week: Week) -> Season { Season.all[date_of(week).month % 12 / 3] }

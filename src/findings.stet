@@ -1,7 +1,9 @@
 // What the clues so far say about when a shop closed. The code here knows only what's printed, and
 // how long each kind of news runs. The town appears in its claims alone, which say that no clue
 // ever rules out the true week.
-import ./calendar { Issue, Year, first_week_of, last_issue, last_week_of, weeks_in, year_of }
+import ./calendar {
+  Issue, Year, date_of, first_week_of, last_issue, last_week_of, weeks_in, year_of,
+}
 import ./news { News, Years }
 import ./paper { Notice }
 import ./questions { Photograph, Question, Sighting }
@@ -88,9 +90,9 @@ pub fn Findings.knows_the_year(self) -> Bool {
 }
 
 // Whether the same month and day, that many years earlier, is before the issue after the
-// photograph's. A missing February 29 sorts as the 28th does, since no issue can fall between them.
-spec fn counts_back_to(issue: Issue, years: Years, taken: Issue) -> Bool {
-  (printed, next) = (calendar.date_of(issue), calendar.date_of(taken + 1))
+// photograph's. A February 29 that's missing is before an issue just when the 28th is.
+spec fn is_early_enough(issue: Issue, years: Years, taken: Issue) -> Bool {
+  (printed, next) = (date_of(issue), date_of(taken + 1))
   (printed.year - years, printed.month, printed.day) < (next.year, next.month, next.day)
 }
 
@@ -99,7 +101,7 @@ spec fn is_enough_to_name(item: News, issue: Issue, address: Address, taken: Iss
     :advertisement(at, since, _) =>
       at == address and (issue == taken or (issue > taken and since < year_of(taken)))
     :anniversary(at, years) =>
-      at == address and (issue == taken or (issue > taken and counts_back_to(issue, years, taken)))
+      at == address and (issue == taken or (issue > taken and is_early_enough(issue, years, taken)))
     :opening(at) | :removal(_, at) | :to_let(_, some(at)) => at == address and issue == taken
     else => false
   }
@@ -143,7 +145,7 @@ fn places_shop(item: News, issue: Issue, address: Address, week: Issue) -> Bool 
 
   issue == week
     or (item is :advertisement(_, since, _) and since < year_of(week))
-    or (item is :anniversary(_, years) and issue - weeks_in(years) <= week)
+    or (item is :anniversary(_, years) and calendar.counts_back_to(issue, years, week))
 }
 
 fn Findings.with_own_news(self, ours: Sighting, item: News, issue: Issue) -> Findings {
