@@ -49,12 +49,12 @@ pub fn counts_back_to(issue: Issue, years: Int, target: Issue) -> Bool {
   claim if result and years >= 0 { issue - weeks_in(years) <= target }
 
   day = date_of(issue).plus_months(-12 * years) else panic("it's within a century of the reel")
+
+  // At most every fourth year has a leap day.
   proof time.date_round_trip_from_day(first_friday.day_number() + 7 * issue)
-  proof time.date_round_trip_from_day(first_friday.day_number() + 7 * (target + 1))
-  proof time.epoch_day_is_monotonic(day, date_of(target + 1))
   prove first_year <= date_of(issue).year <= last_year
   prove if years >= 0 {
-    4 * (date_of(issue).day_number() - day.day_number()) <= 1461 * years + 3
+    4 * (date_of(issue).day_number() - day.day_number()) <= days_in_four_years * years + 3
   }
 
   day < date_of(target + 1)
