@@ -1,11 +1,9 @@
 # Notes
 
 ## Open questions
-- What should f do on Thursday before the shop is named? It was asked for on all four afternoons,
-  but marking the shop's paragraph would give away its name, against rule 8. So would saying "No
-  mention on this page" of just the pages without it. Here rule 8 wins: until she names the shop, f
-  leaves the mark and says "Name the shop first", on every page alike. The alternative is to exempt
-  f from rule 8, which lets me skip dating and naming.
+- Should she ignore the headline after a memory whose own date brought the span within one year?
+  She doesn't ask for it, but notes it if it comes into view, and about one reel in 240 has a trail
+  that goes to it. Ignoring it would change the questions of about one reel in 10,000.
 
 ## Rules that must always hold
 1. Every notice agrees with one history of the town, in which no two shops share a name, or have
@@ -36,8 +34,7 @@
   address, and the film starts at her date.
 - Only the opening satisfies "Find that headline", or dates the photograph. A birthday doesn't.
 - Once the span is within one calendar year, a memory of her shop is no clue. If the memory's own
-  date is what brings it within one, she says "Look earlier" and asks for no headline, though she
-  still notes that headline if it comes into view.
+  date is what brings it within one, she says "Look earlier" and asks for no headline.
 - If the span is one issue once she has seen a memory's headline, she and the notebook give the week.
 - Mrs. Calloway says "Find that headline" even of the photograph's own public work.
 - "The year after" and "2 years before" count calendar years. So does the age of a public work, and
@@ -45,18 +42,20 @@
 - An open shop misses about two issues in five, so a silent page proves nothing.
 - Another shop can take over a trade in the very week of the closing. If a notice leaves that open,
   the patron says "Look here or earlier".
-- A newcomer points back even when it moves on or closes. A memory of it doesn't, since that might
-  be of an earlier shop.
+- A newcomer to the trade points back even when it moves on or closes. A memory of it doesn't, since
+  that might be of an earlier shop. A newcomer of another trade points back only in a paragraph that
+  prints the last address.
 - Once her shop is named, a paragraph about another trade that's no news gets "That's the right
   address" if it prints the last address that she knows, and otherwise her words for a stranger if it
   prints the one in her question. Either counts whether that shop trades there or has left.
- within ten weeks, and "a little earlier" within two years. The gauge and the
+- "A little later" is within ten weeks, and "a little earlier" within two years. The gauge and the
   notebook take her at her word.
 - An issue has one headline. A public work's opening comes first, then world news, and then the
   birthday of a work. Of two works that share a birthday, only the newer is named.
 - Zooming in on a page again costs its time again.
 - f goes by the page's numbering, from just after the mark, and wraps round as far as the mark
   itself. Every kind of paragraph about her shop counts, and none about another shop.
+- Until Thursday's shop is named, f leaves the mark and says "Name the shop first", on every page.
 - If f finds nothing, it says so under the page's title until my next key, even one that does nothing
   else. The mark and the patron's words stay.
 - The gauge and the notebook take in only what the patron is shown, and the opening of a public
@@ -79,7 +78,7 @@
   Nothing else names it or narrows the span, and what she turned down counts only if it's shown again.
 - An anniversary counts back to the same month and day, with February 28 for a February 29 that's
   missing. That day has to be before the issue after the photograph's.
- the shop's last only from a paragraph that says it moved there, or has it
+- She takes an address as the shop's last only from a paragraph that says it moved there, or has it
   trading somewhere new after the photograph. Until then a stranger at any address proves nothing.
 - The report of the right shop's closing wins, even before dating or naming.
 - The photograph is chosen last, so a reel has the town and the first three questions that it would

@@ -18,14 +18,18 @@ and four patrons, who allow you 4, 3, 2½ and 4 hours. Thinking takes no time.
 | arrows, then Enter | Show the patron a paragraph. If it's news to her, she says which way it points | 2 minutes |
 | z, n, ?, q | Zoom out, look at the notebook, get help, quit | none |
 
+Winding, zooming in or showing a paragraph without enough time ends the afternoon. The answer is
+free, and can still be shown with no time left.
+
 While a page is open, the arrows choose a paragraph, and the brackets still wind. f goes round the
 paragraphs that mention her shop, or says "No mention on this page". It shows her nothing, and other
 shops with the same trade or address are still yours to spot.
 
 If the shop still advertises, moves or marks an anniversary, wind forward. If it's only remembered,
 or a newer shop has its trade or its last address, wind back, but try this week's town notes too if
-the newcomer has only just come. If it "closed the year after the iron bridge opened", the headlines
-will tell you when that was. Show her the answer to win.
+the newcomer has only just come. A newcomer of another trade points back only in a paragraph that
+prints the last address. If the shop "closed the year after the iron bridge opened", and you don't
+know the year yet, the headlines will tell you when that was. Show her the answer to win.
 
 Thursday's patron has no name and no date, only a photograph with an address and, say, "the day the
 high school opened". Date it by winding to that headline. Then name the shop, by showing her a
@@ -70,6 +74,8 @@ tested:
   is in a later issue than the clue, after "Look earlier" it's in an earlier one, and after "Look
   here or earlier" it isn't in a later one. "A little later" is within a season, and "a little
   earlier" within two years. A week or a year that she tells you to search is that of the closing.
+- Once the issues that are left are all in one year, a memory is no clue, and no paragraph starts a
+  search for a headline.
 - Once she has her shop's name, a paragraph about it rules out at least the issues that this advice
   would. That a newcomer to its trade or last address rules any out is only tested.
 - Until she knows her shop's last address, a shop of another trade tells her nothing. She never has
@@ -106,8 +112,15 @@ tested:
   the town and the date, and the compiler keeps it from using anything else.
 - On five reels, each patron is shown every paragraph, at each of several stages of her search. Her
   advice and her reasons are set against the history.
-- On three reels, every paragraph about a newcomer to the trade or the last address points back,
-  apart from memories. A shop that never moved has no last address that she can learn.
+- On three reels, every paragraph about a newcomer to the trade points back, apart from memories. So
+  does every one about a newcomer to the last address, if it prints that address. A shop that never
+  moved has no last address that she can learn.
+- In a small town, with its clues in every order, she never asks for a headline when she knows the
+  year, nor gives just a year when she knows the week.
+- On three reels, once her shop is named, her words for a shop of another trade that's no news speak
+  of her question's address, or the last that she knows, just when the paragraph prints it.
+- The help names just the actions that can end an afternoon, and the list after a win or a loss ends
+  with the answer, once.
 - Until Thursday's shop is named, her words, the top line, the notebook and the help don't have its
   name, owner or trade. Her question doesn't hold them, and the code for her words isn't given the
   town.

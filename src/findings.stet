@@ -167,6 +167,7 @@ fn Findings.with_own_news(self, ours: Sighting, item: News, issue: Issue) -> Fin
     :thanks(weeks) => @not_before(issue - weeks).not_after(issue - weeks)
     :to_let(_, none) => @not_before(issue - news.to_let_run).not_after(issue - 1)
     :memory(work, years_after) => {
+      // This goes by the span before the memory. The one after would change some reels' questions.
       needs_a_lead = @lead is :unknown and not @knows_the_year()
       lead: Lead = if needs_a_lead { :open(work, years_after) } else { @lead }
       Findings { ..@not_after(issue - 1), lead }
