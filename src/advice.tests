@@ -1,8 +1,7 @@
 // What the game tells a player on reel 1, played at the keyboard.
 import ./afternoon { Action }
 import ./patrons { Patron }
-import ./reel { Reel }
-import ./view { Player, helping, prose }
+import ./player { Player, prose }
 
 const no_closer = "but it gets us no closer than we were.”"
 const the_week = "It closed in the week of April 16, 1943. Try those town notes."
@@ -11,7 +10,7 @@ fn Player.show_thanks(edit self) -> Text { @show_paragraph("April 23, 1943", :to
 fn Player.show_memory(edit self) -> Text { @show_paragraph("April 28, 1950", :town_notes, 4) }
 
 test "once she knows the week, a memory is no clue" {
-  var player = helping(:okafor)
+  var player = Player.at_film(:okafor)
   expect player.show_thanks().contains(the_week)
   expect player.show_memory().contains("“That's our hardware store, {no_closer}")
   expect player.wind_to("January 7, 1944").contains("“That's our hardware store, {no_closer}")
@@ -19,7 +18,7 @@ test "once she knows the week, a memory is no clue" {
 }
 
 test "nor is it one once she knows the year" {
-  var player = helping(:okafor)
+  var player = Player.at_film(:okafor)
   _ = player.show_paragraph("March 5, 1943", :advertisements, 4)
   _ = player.show_paragraph("October 15, 1943", :advertisements, 1)
   expect player.notebook().contains("Closed March 12, 1943 to October 8, 1943")
@@ -27,7 +26,7 @@ test "nor is it one once she knows the year" {
 }
 
 test "while the year is in doubt, a memory sends her to the headline for it" {
-  var player = helping(:okafor)
+  var player = Player.at_film(:okafor)
   _ = player.show_paragraph("October 15, 1943", :advertisements, 1)
   expect player.notebook().contains("Closed October 17, 1941 to October 8, 1943")
   expect player.show_memory().contains("Find that headline.”")
@@ -36,7 +35,7 @@ test "while the year is in doubt, a memory sends her to the headline for it" {
 }
 
 test "if she has learned the week since she asked for a headline, it gets the week again" {
-  var player = helping(:okafor)
+  var player = Player.at_film(:okafor)
   expect player.show_memory().contains("Find that headline.”")
   _ = player.show_thanks()
   expect player.wind_to("January 7, 1944").contains("{the_week}”")
@@ -45,7 +44,7 @@ test "if she has learned the week since she asked for a headline, it gets the we
 }
 
 test "the help says how an afternoon is lost, with no scrolling" {
-  var player = helping(each(:ellery, :calloway))
+  var player = Player.at_film(each(:ellery, :calloway))
   expect prose(player.press("?")).contains(
     "Winding, zooming in or showing a paragraph without enough time ends the afternoon. The answer can still be shown with no time left."
   )
@@ -53,7 +52,7 @@ test "the help says how an afternoon is lost, with no scrolling" {
 
 test "with no time left and the answer marked, Enter wins and a loses" {
   (key, verdict): (Str, Str) = each(("\r", "0 min to spare"), ("a", "The library is closing"))
-  var player = helping(:ellery)
+  var player = Player.at_film(:ellery)
   _ = player.wind_to("June 26, 1936")
   expect player.press("at".repeat(23) + "f").contains("· 0 min left")
   expect player.press(key).contains(verdict)
@@ -69,7 +68,7 @@ table name_in_help(action: Action) -> Str {
 
 test "each afternoon's help warns of just the actions that can end it" {
   action: Action = each(:wind(1), :zoom_in(:advertisements), :zoom_out, :show(0))
-  var player = helping(each(Patron.all))
+  var player = Player.at_film(each(Patron.all))
   while player.state.afternoon.time_left > 0s { _ = player.press("at") }
   sentences = prose(player.press("?")).lower_ascii()
   is_warned_of = sentences.split('.').any(
@@ -81,7 +80,7 @@ test "each afternoon's help warns of just the actions that can end it" {
 }
 
 test "she knows her shop's addresses, even from a stranger who has left them" {
-  var player = helping(:okafor)
+  var player = Player.at_film(:okafor)
   _ = player.show_paragraph("January 23, 1942", :advertisements, 6)
   expect player.show_paragraph("November 19, 1948", :advertisements, 1)
     .contains("Dvorak's Flowers had taken its last address")
@@ -100,7 +99,7 @@ test "she knows her shop's addresses, even from a stranger who has left them" {
 }
 
 test "a win in a week that she already knew still ends its list with the answer" {
-  var player = helping(:okafor)
+  var player = Player.at_film(:okafor)
   _ = player.show_memory()
   _ = player.show_thanks()
   _ = player.wind_to("January 7, 1944")
@@ -116,9 +115,8 @@ test "the list after a loss ends with the answer" {
     (:winslow, "Jan 29 1932"),
     (:calloway, "Nov 5 1948"),
   )
-  var player = Player.meeting(patron, Reel.new(1), (100, 50))
-  (_, some(list)) =
-    player.press(" " + "at".repeat(25)).cut_text("One way to find it") else panic("there's no list")
+  var player = Player.at_film(patron, size: (100, 50))
+  (_, some(list)) = player.lose().cut_text("One way to find it") else panic("there's no list")
   expect prose(list).contains("{ending} The answer itself. Space")
   expect list.count("The answer itself.") == 1
   if patron == :ellery {

@@ -1,21 +1,12 @@
 // The key that finds the patron's shop on an open page, played at the keyboard.
-import ./paper { Page }
 import ./patrons { Patron }
-import ./reel { Reel }
-import ./view { Player, helping, issue_of, keys_for, marked_words, prose }
+import ./player { Player, down, left, marked_words, prose, right }
 import ./wording
 
-const right = "\x1b[C"
 const no_mention = "No mention on this page"
 
-// Winds straight to that date and zooms in.
-fn Player.open(edit self, date: Str, page: Page) {
-  weeks = issue_of(date) - @state.afternoon.issue
-  _ = @press("z" + keys_for(:wind(weeks)) + keys_for(:zoom_in(page)))
-}
-
 test "f goes round the shop's paragraphs for free, and Enter shows one at the usual price" {
-  var player = helping(:ellery)
+  var player = Player.at_film(:ellery)
   player.open("January 6, 1928", :advertisements)
   expect player.look().contains("3 h 52 min left")
   before = copy player.state.afternoon
@@ -36,13 +27,13 @@ test "f goes round the shop's paragraphs for free, and Enter shows one at the us
 
 test "the key line of either page has all of its keys in 80 columns" {
   (key, other_page): (Str, Str) = each(("a", "t town notes"), ("t", "a ads"))
-  var player = helping(:ellery)
+  var player = Player.at_film(:ellery)
   expect prose(player.press(key).lines()[23])
     == "↑↓←→ choose f find Enter show z zoom out {other_page} n notebook ? help"
 }
 
 test "f passes over a shop with the same trade and address, and stays on an only mention" {
-  var player = helping(:ellery)
+  var player = Player.at_film(:ellery)
   player.open("January 14, 1938", :town_notes)
   expect player.look().contains("Thorne's Bakery")
   screen = player.press("f")
@@ -51,7 +42,7 @@ test "f passes over a shop with the same trade and address, and stays on an only
 }
 
 test "f marks the answer, which wins only at Enter" {
-  var player = helping(:okafor)
+  var player = Player.at_film(:okafor)
   player.open("April 16, 1943", :town_notes)
   screen = player.press("f")
   expect screen.contains(", 6 of 6") and screen.contains("▶ ACCOUNTS CLOSED")
@@ -60,7 +51,7 @@ test "f marks the answer, which wins only at Enter" {
 }
 
 test "f finds the photograph's shop once it's named" {
-  var player = helping(:calloway)
+  var player = Player.at_film(:calloway)
   player.open("January 7, 1944", :advertisements)
   expect player.press(right.repeat(4) + "\r").contains(", 5 of 9")
 
@@ -73,22 +64,29 @@ test "f finds the photograph's shop once it's named" {
 }
 
 test "f does nothing unless a page is on the screen" {
-  // The last four leave a page open behind the notebook, the help, the dialog and the verdict.
-  keys: Text = each("", " ", " n", " ?", " an", " a?", " aq", " " + "ta".repeat(25))
-  var player = Player.at_the_desk(1)
-  screen = player.press(keys)
+  // The last three leave a page open behind the notebook, the help and the dialog.
+  var player = Player.at_request(:ellery)
+  screen = player.press(each("", " ", " n", " ?", " an", " a?", " aq"))
   before = copy player.state
   expect player.press("f") == screen and player.state == before
 }
 
+test "nor does it with a page open behind the verdict" {
+  var player = Player.at_film(:ellery)
+  screen = player.lose()
+  before = copy player.state
+  expect before.afternoon.page is not none
+  expect player.press("f") == screen and player.state == before
+}
+
 test "with no time left, f doesn't close the library" {
-  var player = helping(:ellery)
+  var player = Player.at_film(:ellery)
   expect player.press("at".repeat(24)).contains("· 0 min left")
   expect player.press("f").contains("Town Notes, ") and player.state.afternoon.outcome == :searching
 }
 
 test "f says when a page has no mention, and leaves the rest of the screen as it was" {
-  var player = helping(:ellery)
+  var player = Player.at_film(:ellery)
   player.open("October 7, 1938", :advertisements)
   before = player.look()
   screen = player.press("f")
@@ -100,8 +98,8 @@ test "f says when a page has no mention, and leaves the rest of the screen as it
 
 test "any key takes the message away, and does just what it would have done" {
   keys: Str =
-    each("x", "F", " ", "\t", "\x1b[D", "\x1b[B", "\r", "a", "t", "za", "]a", "n ", "? ", "q", "qn")
-  var player = helping(:ellery), other = helping(:ellery)
+    each("x", "F", " ", "\t", left, down, "\r", "a", "t", "za", "]a", "n ", "? ", "q", "qn")
+  var player = Player.at_film(:ellery), other = Player.at_film(:ellery)
   player.open("October 7, 1938", :advertisements)
   other.open("October 7, 1938", :advertisements)
   expect player.press("f").contains(no_mention)
@@ -109,7 +107,7 @@ test "any key takes the message away, and does just what it would have done" {
 }
 
 test "until the photograph's shop is named, f does the same whether or not the page has it" {
-  var player = helping(:calloway)
+  var player = Player.at_film(:calloway)
   is_dated = each(false, true)
   if is_dated { player.open("January 7, 1944", :advertisements) }
 
@@ -144,9 +142,8 @@ fn next_with_name(paragraphs: [Text], name: Str, marked: Int) -> Int? {
 }
 
 test "along each trail, from any mark, f brings all of the next paragraph with the name into view" {
-  var player = Player.meeting(each(Patron.all), Reel.new(u32(each(1, 2))))
+  var player = Player.at_film(each(Patron.all), reel: u32(each(1, 2)))
   name = player.state.case().question.shop_in(player.state.reel.town).firm.name()
-  _ = player.press(" ")
   for action in copy player.state.case().trail {
     is_named = player.look().lines()[0].contains(name)
     paragraphs = player.paragraphs()
@@ -167,6 +164,6 @@ test "along each trail, from any mark, f brings all of the next paragraph with t
 }
 
 test "the help gives f on each afternoon" {
-  var player = helping(each(Patron.all))
+  var player = Player.at_film(each(Patron.all))
   expect prose(player.press("?")).contains(" f Mark the page's next mention of her shop")
 }

@@ -1,15 +1,14 @@
 // Mrs. Calloway's afternoon, played at the keyboard.
-import ./paper { Page }
-import ./reel { Reel }
-import ./view { Player, issue_of, keys_for, prose }
-import ./wording
+import ./app { App }
+import ./player { Player, left, prose }
+import ./reel
 
-const left = "\x1b[D"
 const whole_reel = "Closed January 2, 1920 to December 25, 1959 (2,087 issues)"
 const after_the_photograph = "Closed November 11, 1938 to December 25, 1959 (1,103 issues)"
 
 fn with_photograph(number: Int, street: Str) -> Player {
-  var player = Player.on_thursday(reel.with_high_school_photograph(number, street))
+  var player = Player.at_request(:calloway)
+  player.state = App.new(reel.with_high_school_photograph(number, street), player.state.earlier)
   _ = player.press(" ")
   player
 }
@@ -18,21 +17,6 @@ fn with_dated_photograph(number: Int, street: Str) -> Player {
   var player = with_photograph(number, street)
   _ = player.press(left.repeat(5))
   player
-}
-
-// Shows her the paragraph of that date that has these words, and returns the screen.
-fn Player.show_her(edit self, date: Str, words: Str) -> Text {
-  issue = issue_of(date)
-  @state.act(:wind(issue - @state.afternoon.issue))
-  for page in Page.all {
-    paragraphs =
-      paper.read(@state.reel.town, issue, page).map(notice => wording.paragraph(notice, issue))
-    if paragraphs.find_where(one => "{one.heading}: {one.body}".contains(words)) is some(index) {
-      return prose(@press(keys_for(:zoom_in(page)) + keys_for(:show(index))))
-    }
-  }
-
-  panic("that issue has no such paragraph")
 }
 
 test "the opening dates the photograph, and its birthday doesn't" {
@@ -57,38 +41,39 @@ test "the opening dates the photograph, and its birthday doesn't" {
 
 test "a shop that moved after the photograph is named, and then traced" {
   var player = with_dated_photograph(20, "River Road")
-  expect player.show_her("October 28, 1938", "At 20 River Road since 1937")
+  expect player.show_words("October 28, 1938", "At 20 River Road since 1937")
     .contains("may have left")
   expect player.notebook().contains("Name ? Moved to ? {after_the_photograph}")
 
-  expect player.show_her("December 9, 1938", "At 20 River Road since 1937")
+  expect player.show_words("December 9, 1938", "At 20 River Road since 1937")
     .starts_with("What became of Dvorak's Flowers?")
   named = "Name Dvorak's Flowers, kept by Ada Dvorak Moved to ? Closed December 16, 1938 to December 25, 1959"
   expect player.notebook().contains(named)
 
-  expect player.show_her("June 15, 1945", "At 20 River Road since 1945").contains("proves nothing")
+  expect player.show_words("June 15, 1945", "At 20 River Road since 1945")
+    .contains("proves nothing")
   expect player.notebook().contains(named)
-  expect player.show_her("June 16, 1944", "Dvorak's Flowers:").contains("Look later.”")
+  expect player.show_words("June 16, 1944", "Dvorak's Flowers:").contains("Look later.”")
   expect player.notebook().contains("Moved to 12 Front Street")
-  expect player.show_her("November 5, 1948", "It Works").contains("to spare")
+  expect player.show_words("November 5, 1948", "It Works").contains("to spare")
 }
 
 test "a shop that came in the photograph's year needs that very issue, or an early anniversary" {
   var player = with_dated_photograph(52, "Mill Street")
   anniversary = "Eckert's Studio has lately completed 1 year"
-  expect player.show_her("December 2, 1938", "At 52 Mill Street since 1938")
+  expect player.show_words("December 2, 1938", "At 52 Mill Street since 1938")
     .contains("may have come since")
-  expect player.show_her("November 24, 1939", anniversary).contains("may have come since")
+  expect player.show_words("November 24, 1939", anniversary).contains("may have come since")
   expect player.notebook().contains("Name ? Moved to ? {after_the_photograph}")
 
   (date, words): (Str, Str) =
     each(("October 6, 1939", anniversary), ("November 4, 1938", "opened Eckert's Studio"))
-  expect player.show_her(date, words).starts_with("What became of Eckert's Studio?")
+  expect player.show_words(date, words).starts_with("What became of Eckert's Studio?")
 }
 
 test "a shop that moved before the photograph has its last address there" {
   var player = with_dated_photograph(34, "Front Street")
-  expect player.show_her("November 18, 1938", "since 1937.\nFormerly at 26 Elm Street")
+  expect player.show_words("November 18, 1938", "since 1937.\nFormerly at 26 Elm Street")
     .starts_with("What became of Bauer's Pharmacy?")
   named = "Moved to 34 Front Street Closed November 25, 1938 to December 25, 1959"
   expect player.notebook().contains(named)
@@ -97,11 +82,11 @@ test "a shop that moved before the photograph has its last address there" {
     ("April 9, 1937", "Bauer's Pharmacy:"),
     ("March 10, 1939", "Amato's Meat Market:"),
   ] {
-    _ = player.show_her(date, words)
+    _ = player.show_words(date, words)
     expect player.notebook().contains(named)
   }
 
-  expect player.show_her("March 23, 1956", "Chen's Cycles has just moved")
+  expect player.show_words("March 23, 1956", "Chen's Cycles has just moved")
     .contains("Look here or earlier.”")
   expect player.notebook().contains("Closed November 25, 1938 to March 23, 1956")
 }
@@ -113,7 +98,7 @@ test "until the photograph is dated she only asks for the date, but the answer s
     ("October 15, 1954", "Bauer's Pharmacy will not reopen"),
   ] {
     before = copy player.state.afternoon
-    expect player.show_her(date, words).contains(
+    expect player.show_words(date, words).contains(
       "“I can make nothing of that yet. First we need the photograph's date. Find the headline of the day the high school opened.”"
     )
     winding = 1s * (player.state.afternoon.issue - before.issue)
@@ -121,7 +106,7 @@ test "until the photograph is dated she only asks for the date, but the answer s
     expect player.notebook().contains(whole_reel)
   }
 
-  expect player.show_her("November 5, 1948", "It Works").contains("to spare")
+  expect player.show_words("November 5, 1948", "It Works").contains("to spare")
 }
 
 test "the summary counts four afternoons, and keeps its best verdict for four of four" {
@@ -130,10 +115,10 @@ test "the summary counts four afternoons, and keeps its best verdict for four of
     ([true, true, true, false], "You answered 3 of 4. People have begun"),
     ([true, true, true, true], "You answered 4 of 4. The trustees"),
   )
-  var player = Player.at_the_desk(1)
+  var player = Player.at_request(:ellery)
   for is_won in wins {
-    trail = player.state.case().trail.map(action => keys_for(action)).join("")
-    _ = player.press(" " + if is_won { trail } else { "at".repeat(25) })
+    _ = player.press(" ")
+    _ = if is_won { player.play(player.state.case().trail) } else { player.lose() }
     _ = player.press(" ")
   }
 
@@ -145,16 +130,16 @@ test "the summary counts four afternoons, and keeps its best verdict for four of
 }
 
 test "a player who loses is shown a trail that dates, names and traces the shop" {
-  var player = Player.on_thursday(Reel.new(u32(each(1..4))), (100, 50))
+  var player = Player.at_film(:calloway, reel: u32(each(1..4)), size: (100, 50))
   shop = player.state.case().question.shop_in(player.state.reel.town)
-  screen = prose(player.press(" " + "at".repeat(25)))
+  screen = prose(player.lose())
   (dating, tracing) = screen.cut_text("So it's {shop.firm.name()}!")
   expect dating.contains("One way to find it") and dating.contains("That dates the photograph.")
   expect tracing is some(rest) and rest.count(". Look ") >= 2
 }
 
 test "until the shop is named, only the newspaper has its name, owner or trade" {
-  var player = Player.on_thursday(Reel.new(u32(each(1..7))))
+  var player = Player.at_request(:calloway, reel: u32(each(1..7)))
   firm = player.state.case().question.shop_in(player.state.reel.town).firm
   var seen: List<Text> = [player.look(), player.press(" ?")]
   _ = player.press(" ")
@@ -172,8 +157,7 @@ test "until the shop is named, only the newspaper has its name, owner or trade" 
 }
 
 test "along her trail, all that she says is on the screen, at any width from 40 up" {
-  var player = Player.on_thursday(Reel.new(1), (each(40, 60, 80), 24))
-  _ = player.press(" ")
+  var player = Player.at_film(:calloway, size: (each(40, 60, 80), 24))
   for action in copy player.state.case().trail {
     expect prose(player.look()).contains("“{player.state.remark}”")
     player.state.act(action)
@@ -183,8 +167,7 @@ test "along her trail, all that she says is on the screen, at any width from 40 
 }
 
 fn dated_on_reel(number: u32, date: Str) -> Player {
-  var player = Player.on_thursday(Reel.new(number))
-  _ = player.press(" ")
+  var player = Player.at_film(:calloway, reel: number)
   expect player.wind_to(date).contains("“{date}. That dates the photograph.")
   player
 }

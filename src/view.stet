@@ -19,7 +19,7 @@ pub const theme = ui.Theme {
 }
 
 const widest = 100
-const film_tick = 30ms
+pub const film_tick = 30ms
 const nearly_closing = 30m
 
 // The keys that wind back and forward, and by how many weeks.

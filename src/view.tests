@@ -1,48 +1,18 @@
 import ./calendar
 import ./front_page
 import ./patrons { Patron }
-import ./reel { Reel }
+import ./player { Player, down, issue_of, keys_for, left, marked_words, prose, right, up }
 import ./stories
-
-// Runs the view with no terminal.
-pub type Player { pub state: App, session: ui.Session }
-
-pub fn Player.at_the_desk(number: u32, size: (Int, Int) = (80, 24)) -> Player {
-  Player { state: App.new(Reel.new(number)), session: ui.Session.new(size) }
-}
-
-// Begins at the reader, having heard the first question.
-fn Player.new(number: u32) -> Player {
-  var player = Player.at_the_desk(number)
-  _ = player.press(" ")
-  player
-}
-
-pub fn Player.look(edit self) -> Text {
-  @session.render((edit provider) => with ui.View = edit provider { show(edit @state) }).text()
-}
-
-// Returns the screen once the film has stopped.
-pub fn Player.press(edit self, keys: Str) -> Text {
-  @session.send_keys(keys, uses_alt: false)
-  var screen = @look()
-  while @state.is_film_moving() {
-    @session.advance(film_tick)
-    screen = @look()
-  }
-
-  screen
-}
 
 test "each key winds its distance, and its opposite winds back" {
   (forward, back, weeks) = each(
-    ("\x1b[B", "\x1b[A", 1),
-    ("\x1b[C", "\x1b[D", 13),
+    (down, up, 1),
+    (right, left, 13),
     ("]", "[", 52),
     ("\x1b[6~", "\x1b[5~", 52),
     ("}", "\{", 261),
   )
-  var player = Player.new(1)
+  var player = Player.at_film(:ellery)
   start = player.state.afternoon.issue
   expect player.press(forward).contains(calendar.long_date(start + weeks))
   expect player.press(back).contains(calendar.long_date(start))
@@ -50,7 +20,7 @@ test "each key winds its distance, and its opposite winds back" {
 }
 
 test "winding shows the masthead and a season's headlines" {
-  var player = Player.new(1)
+  var player = Player.at_film(:ellery)
   screen = player.press("]")
   expect screen.contains("T h e") and screen.contains("1:01 pm · 3 h 59 min left")
   for offset in -6..=6 {
@@ -63,7 +33,7 @@ test "winding shows the masthead and a season's headlines" {
 }
 
 test "small print is shown only after zooming in, at five minutes a page" {
-  var player = Player.new(1)
+  var player = Player.at_film(:ellery)
   expect not player.look().contains(" since 19")
   expect player.press("a").contains(" since 19") and player.press("a").contains("1:05 pm")
   expect player.press("t").contains("1:10 pm")
@@ -71,11 +41,11 @@ test "small print is shown only after zooming in, at five minutes a page" {
 }
 
 test "the patron answers each paragraph that she's shown" {
-  var player = Player.new(1)
+  var player = Player.at_film(:ellery)
   _ = player.press("t")
   notices = player.state.afternoon.notices(player.state.reel.town)
   filler = notices.find_where(notice => notice is :filler(_, _)) else panic("there's no filler")
-  screen = player.press("\x1b[C".repeat(filler) + "\r")
+  screen = player.play([:show(filler)])
   expect screen.contains("what has it to do with the bakery?") and screen.contains("1:07 pm")
 }
 
@@ -85,44 +55,25 @@ fn Player.read_issue(edit self) -> List<Text> {
 }
 
 test "an issue reads the same on a second visit" {
-  var player = Player.new(u32(each(1..4)))
+  var player = Player.at_film(:ellery, reel: u32(each(1..4)))
   first_visit = player.read_issue()
-  _ = player.press("}a\rt\x1b[C\rz]a\x1b[Bz[\{")
+  _ = player.press("}a\rt{right}\rz]a{down}z[\{")
   expect player.read_issue() == first_visit
 }
 
-// Joins the screen's lines, so that a test can look for a sentence that was wrapped.
-pub fn prose(screen: Str) -> Text { screen.replace("┃", "").words().list().join(" ") }
-
 test "the first patron asks about her great-uncle's bakery" {
-  var player = Player.at_the_desk(1)
+  var player = Player.at_request(:ellery)
   :sighting(question) = copy player.state.case().question else panic("it isn't a sighting")
   screen = prose(player.look())
   expect screen.contains("My great-uncle, {question.firm.owner()}, kept the bakery")
   expect screen.contains("{question.address}, {calendar.month_and_year(question.last_seen)}")
 }
 
-pub fn issue_of(date: Str) -> calendar.Issue {
-  var issue: calendar.Issue = 0
-  while calendar.long_date(issue) != date { issue += 1 }
-  issue
-}
-
-pub fn keys_for(action: afternoon.Action) -> Text {
-  match action {
-    :wind(weeks) if weeks < 0 => "[".repeat(-weeks / 52) + "\x1b[A".repeat(-weeks % 52)
-    :wind(weeks) => "]".repeat(weeks / 52) + "\x1b[B".repeat(weeks % 52)
-    :zoom_in(page) => if page is :town_notes { "t" } else { "a" }
-    :zoom_out => "z"
-    :show(index) => "\x1b[C".repeat(index) + "\r"
-  }
-}
-
 test "all four trails can be followed at the keyboard" {
-  var player = Player.at_the_desk(u32(each(1..3)))
+  var player = Player.at_request(:ellery, reel: u32(each(1..3)))
   for _ in 0..4 {
-    keys = player.state.case().trail.map(action => keys_for(action)).join("")
-    expect player.press(" " + keys).contains("to spare")
+    _ = player.press(" ")
+    expect player.play(player.state.case().trail).contains("to spare")
     _ = player.press(" ")
   }
 
@@ -132,9 +83,9 @@ test "all four trails can be followed at the keyboard" {
 }
 
 test "along a trail, the screen has the right issue, the right page and all of the patron's advice" {
-  var player = Player.new(u32(each(1, 2, 106))), heard = 0
+  var player = Player.at_film(:ellery, reel: u32(each(1, 2, 106))), heard = 0
   for action in copy player.state.case().trail {
-    screen = prose(player.press(keys_for(action)))
+    screen = prose(player.play([action]))
     played = player.state.afternoon
     if played.outcome != :searching { break }
 
@@ -152,12 +103,12 @@ test "along a trail, the screen has the right issue, the right page and all of t
 }
 
 test "the gauge and the notebook close in on the answer, and never leave it out" {
-  var player = Player.new(u32(each(1, 2, 106)))
+  var player = Player.at_film(:ellery, reel: u32(each(1, 2, 106)))
   shop = player.state.case().question.shop_in(player.state.reel.town)
   closed = shop.closed
   :sighting(seen) = copy player.state.case().question else panic("it isn't a sighting")
   for action in copy player.state.case().trail {
-    screen = player.press(keys_for(action))
+    screen = player.play([action])
     if player.state.screen != :reader { break }
 
     known = copy player.state.afternoon.findings
@@ -177,7 +128,7 @@ test "the gauge and the notebook close in on the answer, and never leave it out"
 }
 
 test "at closing time the answer is given, and the next patron gets a new afternoon" {
-  var player = Player.new(1)
+  var player = Player.at_film(:ellery)
   expect player.press("at".repeat(24)).contains("5:00 pm")
   screen = prose(player.press("a"))
   expect screen.contains("The library is closing") and screen.contains("One way to find it")
@@ -186,10 +137,10 @@ test "at closing time the answer is given, and the next patron gets a new aftern
 }
 
 test "the notebook keeps the clues, and costs no time" {
-  var player = Player.new(1)
+  var player = Player.at_film(:ellery)
   actions = copy player.state.case().trail
   answer = actions.find_last_where(action => action is :show(_)) else panic("nothing is shown")
-  _ = player.press(actions[..answer].map(action => keys_for(action)).join(""))
+  _ = player.play(actions[..answer])
   before = copy player.state.afternoon
   expect before.clues.size >= 4
 
@@ -200,7 +151,7 @@ test "the notebook keeps the clues, and costs no time" {
 }
 
 test "quitting asks first" {
-  var player = Player.new(1)
+  var player = Player.at_film(:ellery)
   expect player.press("q").contains("This is reel 1.")
   expect player.press("an").contains("1:00 pm") and not player.session.has_quit()
   _ = player.press("qy")
@@ -213,8 +164,7 @@ test "any keys work on a terminal of any size" (
   rows: u8,
   choices: List<u8>,
 ) {
-  var player = Player.at_the_desk(number, (columns, rows))
-  _ = player.press(" ")
+  var player = Player.at_film(:ellery, reel: number, size: (columns, rows))
   for choice in choices.first_items(60) {
     events = player.session.active_events()
     player.session.send_event(events[choice % events.size])
@@ -224,13 +174,13 @@ test "any keys work on a terminal of any size" (
 }
 
 test "the film shows both ends of the reel" {
-  var player = Player.new(1)
+  var player = Player.at_film(:ellery)
   expect player.press("\{".repeat(9)).contains("START OF REEL")
   expect player.press("}".repeat(9)).contains("END OF REEL")
 }
 
 test "a year can be wound straight from the advertisements" {
-  var player = Player.new(1)
+  var player = Player.at_film(:ellery)
   start = player.state.afternoon.issue
   expect player.press("a]").contains("Friday, {calendar.long_date(start + 52)}")
 }
@@ -245,7 +195,7 @@ test "apart from the arrows and Enter, the help's keys do the same on the film a
     ("t", :zoom_in(:town_notes)),
     ("z", :zoom_out),
   )
-  var player = Player.new(1)
+  var player = Player.at_film(:ellery)
   _ = player.press("}" + each("", "a", "t"))
   var expected = copy player.state.afternoon
   expected.act(player.state.reel.town, action)
@@ -256,7 +206,7 @@ test "apart from the arrows and Enter, the help's keys do the same on the film a
 }
 
 test "on a page, the keys that choose a paragraph never wind, even past the last one" {
-  var player = Player.new(1)
+  var player = Player.at_film(:ellery)
   _ = player.press(each("a", "t"))
   before = copy player.state.afternoon
   _ = player.press("\x1b[{each("A", "B", "C", "D", "5~", "6~")}".repeat(20))
@@ -264,46 +214,33 @@ test "on a page, the keys that choose a paragraph never wind, even past the last
 }
 
 test "the patron isn't cut short on a terminal of 60 columns" {
-  var player = Player.at_the_desk(1, (60, 24))
+  var player = Player.at_request(:ellery, size: (60, 24))
   expect prose(player.press(" ")).contains("Do show me whatever you find.”")
 }
 
 test "along a trail, all that the patron says is on the screen, at any width from 40 up" {
-  var player = Player.at_the_desk(u32(each(1, 2)), (each(40, 50, 60, 70, 120), 24))
-  _ = player.press(" ")
+  var player = Player.at_film(:ellery, reel: u32(each(1, 2)), size: (each(40, 50, 60, 70, 120), 24))
   for action in copy player.state.case().trail {
     expect prose(player.look()).contains("“{player.state.remark}”")
-    _ = player.press(keys_for(action))
+    _ = player.play([action])
   }
 
   expect player.state.afternoon.outcome == :answered
 }
 
-// Returns the words in the marker's column, from the marker down.
-pub fn marked_words(screen: Str) -> Text {
-  lines = screen.lines().map(line => line.pad_end(80).char_list())
-  top = lines.find_where(line => line.has('▶')) else panic("nothing is marked")
-  left = if lines[top][..40].has('▶') { 0 } else { 40 }
-  prose(
-    lines[top..].map(line => line[left..left + 40].map(letter => "{letter}").join("")).join(" ")
-  )
-}
-
 test "each paragraph can be read in full, and Enter shows the one that's marked" {
-  var player = Player.new(u32(each(1..4)))
+  var player = Player.at_film(:ellery, reel: u32(each(1..4)))
   town = copy player.state.reel.town
   shop = player.state.case().question.shop_in(town)
   page = each(Page.all)
-  _ = player.press(
-    keys_for(:wind(shop.closed - player.state.afternoon.issue)) + keys_for(:zoom_in(page))
-  )
+  _ = player.play([:wind(shop.closed - player.state.afternoon.issue), :zoom_in(page)])
 
   for notice in paper.read(town, shop.closed, page) {
     Paragraph { heading, body } = wording.paragraph(notice, shop.closed)
     expect marked_words(player.look()).starts_with(prose("▶ {heading.upper_ascii()} {body}"))
 
     is_answer = notice == :about(shop.firm, :farewell(shop.fate))
-    expect player.press("\r\x1b[C").contains("to spare") == is_answer
+    expect player.press("\r{right}").contains("to spare") == is_answer
     if is_answer { break }
   }
 
@@ -311,9 +248,10 @@ test "each paragraph can be read in full, and Enter shows the one that's marked"
 }
 
 test "a player who finds nothing is told each shop's own story, and gets no credit" {
-  var player = Player.at_the_desk(1)
+  var player = Player.at_request(:ellery)
   for _ in 0..4 {
-    screen = prose(player.press(" " + "at".repeat(25)))
+    _ = player.press(" ")
+    screen = prose(player.lose())
     shop = player.state.case().question.shop_in(player.state.reel.town)
     expect screen.contains(
       "{calendar.long_date(shop.closed)} {stories.of(shop.firm, shop.fate).farewell}"
@@ -324,64 +262,17 @@ test "a player who finds nothing is told each shop's own story, and gets no cred
   expect player.look().contains("You answered 0 of 4") and player.look().count("not found") == 4
 }
 
-pub fn Player.on_thursday(take reel: Reel, size: (Int, Int) = (80, 24)) -> Player {
-  Player.meeting(:calloway, reel, size)
-}
-
-fn use_up_the_time(edit state: App) {
-  while state.screen != :verdict {
-    state.act(:zoom_out)
-    state.act(:zoom_in(:town_notes))
-  }
-}
-
-// Begins at this patron's question, having lost the afternoons before hers.
-pub fn Player.meeting(patron: Patron, take reel: Reel, size: (Int, Int) = (80, 24)) -> Player {
-  var state = App.new(reel)
-  while state.patron() != patron {
-    use_up_the_time(edit state)
-    state.go_on()
-  }
-
-  Player { state, session: ui.Session.new(size) }
-}
-
-// Begins at the reader, on reel 1.
-pub fn helping(patron: Patron) -> Player {
-  var player = Player.meeting(patron, Reel.new(1))
-  _ = player.press(" ")
-  player
-}
-
-pub fn Player.notebook(edit self) -> Text {
-  screen = prose(@press("n"))
-  _ = @press(" ")
-  screen
-}
-
-// Winds in one go, so that no other headline comes into view, and returns the screen.
-pub fn Player.wind_to(edit self, date: Str) -> Text {
-  @state.act(:wind(issue_of(date) - @state.afternoon.issue))
-  prose(@press(""))
-}
-
-// Goes by the page's own numbering, from 1, and returns the screen.
-pub fn Player.show_paragraph(edit self, date: Str, page: Page, number: Size) -> Text {
-  _ = @wind_to(date)
-  prose(@press(keys_for(:zoom_in(page)) + keys_for(:show(number - 1))))
-}
-
 test "the help explains dating and naming, and on Thursday that needs no scrolling" {
-  var monday = Player.new(1), thursday = Player.on_thursday(Reel.new(1))
+  var monday = Player.at_film(:ellery), thursday = Player.at_film(:calloway)
   expect monday.press("?").contains("Thinking is free.")
-  for screen in [monday.press("\x1b[B".repeat(20)), thursday.press(" ?")] {
+  for screen in [monday.press(down.repeat(20)), thursday.press("?")] {
     expect prose(screen).contains("Dating it Bring the opening's headline into view.")
     expect prose(screen).contains("anniversary that counts back to its week or earlier.")
   }
 }
 
 test "a win with no clues has no list of them" {
-  var player = Player.on_thursday(Reel.new(1))
+  var player = Player.at_request(:calloway)
   town = copy player.state.reel.town
   shop = player.state.case().question.shop_in(town)
   index = paper.read(town, shop.closed, :town_notes).find(:about(shop.firm, :farewell(shop.fate)))
@@ -392,11 +283,10 @@ test "a win with no clues has no list of them" {
 }
 
 test "wherever a player leaves the trail, to win or to lose, the list ends with the one answer" {
-  (reel, patron, wins) = (Reel.new(u32(each(1..4))), each(Patron.all), each(true, false))
-  var player = Player.meeting(patron, reel, (100, 60))
-  shop = player.state.case().question.shop_in(reel.town)
-  answer = paper.read(reel.town, shop.closed, :town_notes)
-      .find(:about(shop.firm, :farewell(shop.fate)))
+  var player = Player.at_film(each(Patron.all), reel: u32(each(1..4)), size: (100, 60))
+  (town, wins) = (copy player.state.reel.town, each(true, false))
+  shop = player.state.case().question.shop_in(town)
+  answer = paper.read(town, shop.closed, :town_notes).find(:about(shop.firm, :farewell(shop.fate)))
     else panic("it isn't reported")
 
   for action in copy player.state.case().trail {
@@ -406,7 +296,7 @@ test "wherever a player leaves the trail, to win or to lose, the list ends with 
       leaver.state.act(:zoom_in(:town_notes))
       leaver.state.act(:show(answer))
     } else {
-      use_up_the_time(edit leaver.state)
+      _ = leaver.lose()
     }
 
     screen = prose(leaver.look())
@@ -423,7 +313,7 @@ test "wherever a player leaves the trail, to win or to lose, the list ends with 
 }
 
 test "f's message outlasts the film's motion, a wait and a narrower window" {
-  var player = Player.new(1)
+  var player = Player.at_film(:ellery)
   keys = keys_for(:wind(issue_of("October 7, 1938") - player.state.afternoon.issue))
   expect player.press(keys + "af").contains("No mention on this page")
   player.session.advance(1h)
