@@ -1,4 +1,4 @@
-import ./sample { bakery, bakery_photograph, bakery_question, laundry, millbrook }
+import ./sample { bakery, bakery_photograph, bakery_question, laundry, millbrook, photograph_start }
 
 fn Afternoon.open(edit self, issue: Issue, page: Page) {
   @act(millbrook, :wind(issue - @issue))
@@ -84,9 +84,9 @@ test "a lead is followed when its headline comes into view" {
 test "a photograph is dated free, when the film stops within six issues of the opening" {
   (issue, date): (Issue, Issue?) = each((967, none), (966, 960), (954, 960), (953, none))
   var afternoon = Afternoon.new(bakery_photograph, 4h)
-  afternoon.act(millbrook, :wind(issue - 1044))
+  afternoon.act(millbrook, :wind(issue - photograph_start))
   expect afternoon.issue == issue and afternoon.findings.date() == date
-  expect afternoon.time_left == 4h - 1s * (1044 - issue)
+  expect afternoon.time_left == 4h - 1s * (photograph_start - issue)
 }
 
 test "until then, each paragraph costs two minutes and is forgotten" {
@@ -100,7 +100,7 @@ test "until then, each paragraph costs two minutes and is forgotten" {
 
 test "the report of the photographed shop's closing wins, even before dating or naming" {
   var afternoon = Afternoon.new(bakery_photograph, 4h)
-  if each(false, true) { afternoon.act(millbrook, :wind(960 - 1044)) }
+  if each(false, true) { afternoon.act(millbrook, :wind(960 - photograph_start)) }
   afternoon.open(bakery.closed, :town_notes)
   time_left = afternoon.time_left
   afternoon.show_where(is_farewell)

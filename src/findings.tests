@@ -2,12 +2,11 @@ import time
 import ./reel { Reel }
 import ./wording
 import ./sample {
-  bakery, bakery_photograph, bakery_question, bridge, hat_shop, laundry, mill_street, river_road,
+  bakery, bakery_photograph, bakery_question, bridge, dated_photograph, hat_shop, laundry,
+  mill_street, moved, river_road,
 }
 
 const start = Findings.new(bakery_question)
-const moved = start.with_notice(:about(bakery.firm, :removal(mill_street, river_road)), 502)
-
 fn Findings.span(self) -> (Int, Int) { (@earliest, @latest) }
 
 test "the shop's own notices point forward or back" {
@@ -155,7 +154,6 @@ test "neither an earlier address nor an anniversary where it was seen gives its 
 }
 
 const undated = Findings.new(bakery_photograph)
-const dated_photograph = undated.with_headline(bridge)
 
 test "a photograph is dated by its own opening, and the span begins the week after" {
   expect undated.span() == (0, 2086) and undated.date() is none

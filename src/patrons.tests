@@ -3,13 +3,11 @@ import ./calendar { last_issue }
 import ./paper { Page }
 import ./reel { Case, Reel }
 import ./sample {
-  bakery, bakery_photograph, bakery_question, bridge, hat_shop, laundry, mill_street, river_road,
+  bakery, bakery_photograph, bakery_question, bridge, dated_photograph, hat_shop, laundry,
+  mill_street, moved, river_road,
 }
 import ./trail
 import ./town { Firm }
-
-const moved = Findings.new(bakery_question)
-  .with_notice(:about(bakery.firm, :removal(mill_street, river_road)), 502)
 
 fn deduce(firm: Firm, item: News, issue: Issue) -> Text {
   notice: Notice = :about(firm, item)
@@ -316,8 +314,6 @@ test "with a photograph, she asks first for its date and then for its shop" {
   })
     == "That dates the photograph. Now find a notice that puts a shop at 8 River Road that week. Look in that issue or later."
 }
-
-const dated_photograph = Findings.new(bakery_photograph).with_headline(bridge)
 
 test "she says why a paragraph doesn't name the shop, in the same words for any shop" {
   (item, issue, reason): (News, Issue, Str) = each(

@@ -1,3 +1,4 @@
+import ./sample { photograph_start }
 import ./town { Address }
 
 test "every question on a reel can be answered in its time" (number: u32) {
@@ -39,7 +40,9 @@ fn Reel.thursday(self) -> (Photograph, Int, Shop) {
 test "Thursday's trail dates the photograph, names its shop and traces that" (number: u32) {
   reel = Reel.new(number)
   (_, taken, shop) = reel.thursday()
-  expect (taken - 1044).abs() > 6  // She only looks at the headlines once the film has moved.
+
+  // She only looks at the headlines once the film has moved.
+  expect (taken - photograph_start).abs() > 6
 
   played = trail.follow(reel.town, reel.cases[3].question, 3h, reel.cases[3].trail)
   expect played.outcome == :answered and played.issue == shop.closed and played.clues.size >= 5

@@ -51,6 +51,15 @@ pub const bakery_question = Question.sighting(bakery_sighting)
 pub const bakery_photograph =
   Question.photograph(Photograph { address: river_road, work: :iron_bridge })
 
+// What's known once the bakery's change of address has been shown.
+pub const moved = Findings.new(bakery_question)
+  .with_notice(:about(bakery.firm, :removal(mill_street, river_road)), 502)
+
+pub const dated_photograph = Findings.new(bakery_photograph).with_headline(bridge)
+
+// The film starts here, at January 5, 1940, when the question is a photograph.
+pub const photograph_start = 1044
+
 // Returns the least that a patron can know once she has her shop's name.
 pub fn once_named(town: Town, question: Question) -> Findings {
   start = Findings.new(question)

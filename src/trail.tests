@@ -1,7 +1,7 @@
 import ./questions { Photograph, Sighting }
 import ./sample {
   bakery, bakery_photograph, bakery_question, bakery_sighting, bridge, hat_shop, laundry, millbrook,
-  river_road,
+  photograph_start, river_road,
 }
 import ./town { Landmark, Move, Shop }
 
@@ -84,5 +84,5 @@ test "a photograph's trail dates it, names its shop and then traces that" {
 test "the search for a photograph's date doesn't know which way it lies" {
   town = Town { ..millbrook, landmarks: [Landmark { ..bridge, opened: 600 }] }
   other = Town { ..millbrook, landmarks: [Landmark { ..bridge, opened: 1500 }] }
-  expect actions_in_step(town, other, bakery_photograph) == (1044 - 606).ceil_div(13)
+  expect actions_in_step(town, other, bakery_photograph) == (photograph_start - 606).ceil_div(13)
 }

@@ -2,6 +2,7 @@ import ./calendar
 import ./front_page
 import ./patrons { Patron }
 import ./player { Player, down, issue_of, keys_for, left, marked_words, prose, right, up }
+import ./sample { photograph_start }
 import ./stories
 
 test "each key winds its distance, and its opposite winds back" {
@@ -277,7 +278,9 @@ test "a win with no clues has no list of them" {
   shop = player.state.case().question.shop_in(town)
   index = paper.read(town, shop.closed, :town_notes).find(:about(shop.firm, :farewell(shop.fate)))
     else panic("it isn't reported")
-  player.state.act(:wind(shop.closed - 1044))  // in one go, so as not to stop at the opening
+
+  // in one go, so as not to stop at the opening
+  player.state.act(:wind(shop.closed - photograph_start))
   screen = player.press(" t{keys_for(:show(index))}")
   expect screen.contains("to spare") and not screen.contains("How you found it")
 }
