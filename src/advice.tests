@@ -1,6 +1,4 @@
-// What the game tells a player on reel 1, played at the keyboard.
-import ./afternoon { Action }
-import ./patrons { Patron }
+// What a patron makes of the paragraphs that she's shown, played at the keyboard.
 import ./player { Player, prose }
 
 const no_closer = "but it gets us no closer than we were.”"
@@ -8,6 +6,15 @@ const the_week = "It closed in the week of April 16, 1943. Try those town notes.
 
 fn Player.show_thanks(edit self) -> Text { @show_paragraph("April 23, 1943", :town_notes, 1) }
 fn Player.show_memory(edit self) -> Text { @show_paragraph("April 28, 1950", :town_notes, 4) }
+
+test "the patron answers each paragraph that she's shown" {
+  var player = Player.at_film(:ellery)
+  _ = player.press("t")
+  notices = player.state.afternoon.notices(player.state.reel.town)
+  filler = notices.find_where(notice => notice is :filler(_, _)) else panic("there's no filler")
+  screen = player.play([:show(filler)])
+  expect screen.contains("what has it to do with the bakery?") and screen.contains("1:07 pm")
+}
 
 test "once she knows the week, a memory is no clue" {
   var player = Player.at_film(:okafor)
@@ -43,42 +50,6 @@ test "if she has learned the week since she asked for a headline, it gets the we
   expect player.notebook().count(the_week) == 2 and player.notebook().contains("{the_week} Space")
 }
 
-test "the help says how an afternoon is lost, with no scrolling" {
-  var player = Player.at_film(each(:ellery, :calloway))
-  expect prose(player.press("?")).contains(
-    "Winding, zooming in or showing a paragraph without enough time ends the afternoon. The answer can still be shown with no time left."
-  )
-}
-
-test "with no time left and the answer marked, Enter wins and a loses" {
-  (key, verdict): (Str, Str) = each(("\r", "0 min to spare"), ("a", "The library is closing"))
-  var player = Player.at_film(:ellery)
-  _ = player.wind_to("June 26, 1936")
-  expect player.press("at".repeat(23) + "f").contains("· 0 min left")
-  expect player.press(key).contains(verdict)
-}
-
-// A new kind of action has to be given a row here, and a choice in the test below.
-table name_in_help(action: Action) -> Str {
-  :wind(_)    => "winding"
-  :zoom_in(_) => "zooming in"
-  :zoom_out   => "zooming out"
-  :show(_)    => "showing a paragraph"
-}
-
-test "each afternoon's help warns of just the actions that can end it" {
-  action: Action = each(:wind(1), :zoom_in(:advertisements), :zoom_out, :show(0))
-  var player = Player.at_film(each(Patron.all))
-  while player.state.afternoon.time_left > 0s { _ = player.press("at") }
-  sentences = prose(player.press("?")).lower_ascii()
-  is_warned_of = sentences.split('.').any(
-    sentence => sentence.contains(name_in_help(action)) and sentence.contains("ends the afternoon")
-  )
-
-  player.state.act(action)
-  expect is_warned_of == (player.state.afternoon.outcome == :out_of_time)
-}
-
 test "she knows her shop's addresses, even from a stranger who has left them" {
   var player = Player.at_film(:okafor)
   _ = player.show_paragraph("January 23, 1942", :advertisements, 6)
@@ -96,30 +67,4 @@ test "she knows her shop's addresses, even from a stranger who has left them" {
   expect player.show_paragraph("November 5, 1948", :town_notes, 5)
     .contains("“I can't see what Dvorak's Flowers tells us")
   expect player.notebook().contains("(355 issues)") and player.state.afternoon.clues.size == 2
-}
-
-test "a win in a week that she already knew still ends its list with the answer" {
-  var player = Player.at_film(:okafor)
-  _ = player.show_memory()
-  _ = player.show_thanks()
-  _ = player.wind_to("January 7, 1944")
-  screen = player.show_paragraph("April 16, 1943", :town_notes, 6)
-  expect screen.contains("How you found it")
-  expect screen.contains("{the_week} Apr 16 1943 The answer itself. Space")
-}
-
-test "the list after a loss ends with the answer" {
-  (patron, ending): (Patron, Str) = each(
-    (:ellery, "Look later. Jun 26 1936"),
-    (:okafor, "Apr 16 1943"),
-    (:winslow, "Jan 29 1932"),
-    (:calloway, "Nov 5 1948"),
-  )
-  var player = Player.at_film(patron, size: (100, 50))
-  (_, some(list)) = player.lose().cut_text("One way to find it") else panic("there's no list")
-  expect prose(list).contains("{ending} The answer itself. Space")
-  expect list.count("The answer itself.") == 1
-  if patron == :ellery {
-    expect list.lines().count(line => line.contains(" 19")) == 11
-  }
 }

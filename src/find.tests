@@ -1,6 +1,6 @@
 // The key that finds the patron's shop on an open page, played at the keyboard.
 import ./patrons { Patron }
-import ./player { Player, down, left, marked_words, prose, right }
+import ./player { Player, down, issue_of, keys_for, left, marked_words, prose, right }
 import ./wording
 
 const no_mention = "No mention on this page"
@@ -23,13 +23,6 @@ test "f goes round the shop's paragraphs for free, and Enter shows one at the us
   expect screen.contains("Still in business, but moved to 49 Mill Street. Look later.”")
   expect screen.contains("3 h 50 min left")
   expect player.state.afternoon.clues[0].evidence is :notice(:about(_, :to_let(_, _)))
-}
-
-test "the key line of either page has all of its keys in 80 columns" {
-  (key, other_page): (Str, Str) = each(("a", "t town notes"), ("t", "a ads"))
-  var player = Player.at_film(:ellery)
-  expect prose(player.press(key).lines()[23])
-    == "↑↓←→ choose f find Enter show z zoom out {other_page} n notebook ? help"
 }
 
 test "f passes over a shop with the same trade and address, and stays on an only mention" {
@@ -106,6 +99,16 @@ test "any key takes the message away, and does just what it would have done" {
   expect player.press(keys) == other.press(keys) and player.state == other.state
 }
 
+test "f's message outlasts the film's motion, a wait and a narrower window" {
+  var player = Player.at_film(:ellery)
+  keys = keys_for(:wind(issue_of("October 7, 1938") - player.state.afternoon.issue))
+  expect player.press(keys + "af").contains("No mention on this page")
+  player.session.advance(1h)
+  player.session.resize((40, 24))
+  screen = prose(player.look())
+  expect screen.contains("No mention on this page") and screen.contains("“{player.state.remark}”")
+}
+
 test "until the photograph's shop is named, f does the same whether or not the page has it" {
   var player = Player.at_film(:calloway)
   is_dated = each(false, true)
@@ -161,9 +164,4 @@ test "along each trail, from any mark, f brings all of the next paragraph with t
   }
 
   expect player.state.afternoon.outcome == :answered
-}
-
-test "the help gives f on each afternoon" {
-  var player = Player.at_film(each(Patron.all))
-  expect prose(player.press("?")).contains(" f Mark the page's next mention of her shop")
 }

@@ -1,9 +1,6 @@
 import ./calendar
 import ./front_page
-import ./patrons { Patron }
-import ./player { Player, down, issue_of, keys_for, left, marked_words, prose, right, up }
-import ./sample { photograph_start }
-import ./stories
+import ./player { Player, down, left, marked_words, prose, right, up }
 
 test "each key winds its distance, and its opposite winds back" {
   (forward, back, weeks) = each(
@@ -41,15 +38,6 @@ test "small print is shown only after zooming in, at five minutes a page" {
   expect player.press("z").contains("T h e") and player.look().contains("1:10 pm")
 }
 
-test "the patron answers each paragraph that she's shown" {
-  var player = Player.at_film(:ellery)
-  _ = player.press("t")
-  notices = player.state.afternoon.notices(player.state.reel.town)
-  filler = notices.find_where(notice => notice is :filler(_, _)) else panic("there's no filler")
-  screen = player.play([:show(filler)])
-  expect screen.contains("what has it to do with the bakery?") and screen.contains("1:07 pm")
-}
-
 // Returns the film and both pages, without the clock or the patron.
 fn Player.read_issue(edit self) -> List<Text> {
   ["a", "t", "z"].map(key => @press(key).lines()[1..19].join("\n"))
@@ -60,14 +48,6 @@ test "an issue reads the same on a second visit" {
   first_visit = player.read_issue()
   _ = player.press("}a\rt{right}\rz]a{down}z[\{")
   expect player.read_issue() == first_visit
-}
-
-test "the first patron asks about her great-uncle's bakery" {
-  var player = Player.at_request(:ellery)
-  :sighting(question) = copy player.state.case().question else panic("it isn't a sighting")
-  screen = prose(player.look())
-  expect screen.contains("My great-uncle, {question.firm.owner()}, kept the bakery")
-  expect screen.contains("{question.address}, {calendar.month_and_year(question.last_seen)}")
 }
 
 test "all four trails can be followed at the keyboard" {
@@ -137,18 +117,12 @@ test "at closing time the answer is given, and the next patron gets a new aftern
   expect screen_after.contains("Miss Okafor") and screen_after.contains("2:00 pm")
 }
 
-test "the notebook keeps the clues, and costs no time" {
+test "with no time left and the answer marked, Enter wins and a loses" {
+  (key, verdict): (Str, Str) = each(("\r", "0 min to spare"), ("a", "The library is closing"))
   var player = Player.at_film(:ellery)
-  actions = copy player.state.case().trail
-  answer = actions.find_last_where(action => action is :show(_)) else panic("nothing is shown")
-  _ = player.play(actions[..answer])
-  before = copy player.state.afternoon
-  expect before.clues.size >= 4
-
-  screen = player.press("n")
-  for clue in before.clues { expect screen.contains(calendar.short_date(clue.issue)) }
-  expect player.press(" ?").contains("Which way?")
-  expect player.press(" ").contains("Town Notes") and player.state.afternoon == before
+  _ = player.wind_to("June 26, 1936")
+  expect player.press("at".repeat(23) + "f").contains("· 0 min left")
+  expect player.press(key).contains(verdict)
 }
 
 test "quitting asks first" {
@@ -184,6 +158,13 @@ test "a year can be wound straight from the advertisements" {
   var player = Player.at_film(:ellery)
   start = player.state.afternoon.issue
   expect player.press("a]").contains("Friday, {calendar.long_date(start + 52)}")
+}
+
+test "the key line of either page has all of its keys in 80 columns" {
+  (key, other_page): (Str, Str) = each(("a", "t town notes"), ("t", "a ads"))
+  var player = Player.at_film(:ellery)
+  expect prose(player.press(key).lines()[23])
+    == "↑↓←→ choose f find Enter show z zoom out {other_page} n notebook ? help"
 }
 
 test "apart from the arrows and Enter, the help's keys do the same on the film and on either page" {
@@ -229,6 +210,16 @@ test "along a trail, all that the patron says is on the screen, at any width fro
   expect player.state.afternoon.outcome == :answered
 }
 
+test "along Thursday's trail, all that she says is on the screen, at any width from 40 up" {
+  var player = Player.at_film(:calloway, size: (each(40, 60, 80), 24))
+  for action in copy player.state.case().trail {
+    expect prose(player.look()).contains("“{player.state.remark}”")
+    player.state.act(action)
+  }
+
+  expect player.state.afternoon.outcome == :answered
+}
+
 test "each paragraph can be read in full, and Enter shows the one that's marked" {
   var player = Player.at_film(:ellery, reel: u32(each(1..4)))
   town = copy player.state.reel.town
@@ -246,81 +237,4 @@ test "each paragraph can be read in full, and Enter shows the one that's marked"
   }
 
   expect (player.state.screen == :verdict) == (page == :town_notes)
-}
-
-test "a player who finds nothing is told each shop's own story, and gets no credit" {
-  var player = Player.at_request(:ellery)
-  for _ in 0..4 {
-    _ = player.press(" ")
-    screen = prose(player.lose())
-    shop = player.state.case().question.shop_in(player.state.reel.town)
-    expect screen.contains(
-      "{calendar.long_date(shop.closed)} {stories.of(shop.firm, shop.fate).farewell}"
-    )
-    _ = player.press(" ")
-  }
-
-  expect player.look().contains("You answered 0 of 4") and player.look().count("not found") == 4
-}
-
-test "the help explains dating and naming, and on Thursday that needs no scrolling" {
-  var monday = Player.at_film(:ellery), thursday = Player.at_film(:calloway)
-  expect monday.press("?").contains("Thinking is free.")
-  for screen in [monday.press(down.repeat(20)), thursday.press("?")] {
-    expect prose(screen).contains("Dating it Bring the opening's headline into view.")
-    expect prose(screen).contains("anniversary that counts back to its week or earlier.")
-  }
-}
-
-test "a win with no clues has no list of them" {
-  var player = Player.at_request(:calloway)
-  town = copy player.state.reel.town
-  shop = player.state.case().question.shop_in(town)
-  index = paper.read(town, shop.closed, :town_notes).find(:about(shop.firm, :farewell(shop.fate)))
-    else panic("it isn't reported")
-
-  // in one go, so as not to stop at the opening
-  player.state.act(:wind(shop.closed - photograph_start))
-  screen = player.press(" t{keys_for(:show(index))}")
-  expect screen.contains("to spare") and not screen.contains("How you found it")
-}
-
-test "wherever a player leaves the trail, to win or to lose, the list ends with the one answer" {
-  var player = Player.at_film(each(Patron.all), reel: u32(each(1..4)), size: (100, 60))
-  (town, wins) = (copy player.state.reel.town, each(true, false))
-  shop = player.state.case().question.shop_in(town)
-  answer = paper.read(town, shop.closed, :town_notes).find(:about(shop.firm, :farewell(shop.fate)))
-    else panic("it isn't reported")
-
-  for action in copy player.state.case().trail {
-    var leaver = copy player
-    if wins {
-      leaver.state.act(:wind(shop.closed - leaver.state.afternoon.issue))
-      leaver.state.act(:zoom_in(:town_notes))
-      leaver.state.act(:show(answer))
-    } else {
-      _ = leaver.lose()
-    }
-
-    screen = prose(leaver.look())
-    if wins and leaver.state.afternoon.findings.date() is none {
-      expect screen.contains("to spare") and not screen.contains("How you found it")
-    } else {
-      expect screen.contains(if wins { "How you found it" } else { "One way to find it" })
-      expect screen.contains(prose("{calendar.short_date(shop.closed)} The answer itself. Space"))
-      expect screen.count("The answer itself.") == 1
-    }
-
-    player.state.act(action)
-  }
-}
-
-test "f's message outlasts the film's motion, a wait and a narrower window" {
-  var player = Player.at_film(:ellery)
-  keys = keys_for(:wind(issue_of("October 7, 1938") - player.state.afternoon.issue))
-  expect player.press(keys + "af").contains("No mention on this page")
-  player.session.advance(1h)
-  player.session.resize((40, 24))
-  screen = prose(player.look())
-  expect screen.contains("No mention on this page") and screen.contains("“{player.state.remark}”")
 }

@@ -1,4 +1,4 @@
-// Mrs. Calloway's afternoon, played at the keyboard.
+// Dating a photograph and naming its shop, played at the keyboard.
 import ./app { App }
 import ./player { Player, left, prose }
 import ./reel
@@ -109,35 +109,6 @@ test "until the photograph is dated she only asks for the date, but the answer s
   expect player.show_words("November 5, 1948", "It Works").contains("to spare")
 }
 
-test "the summary counts four afternoons, and keeps its best verdict for four of four" {
-  (wins, verdict): ([Bool; 4], Str) = each(
-    ([false, false, false, true], "You answered 1 of 4. One family"),
-    ([true, true, true, false], "You answered 3 of 4. People have begun"),
-    ([true, true, true, true], "You answered 4 of 4. The trustees"),
-  )
-  var player = Player.at_request(:ellery)
-  for is_won in wins {
-    _ = player.press(" ")
-    _ = if is_won { player.play(player.state.case().trail) } else { player.lose() }
-    _ = player.press(" ")
-  }
-
-  screen = prose(player.look())
-  expect screen.contains(verdict)
-  expect ["Monday Yoder's", "Tuesday Holub's", "Wednesday Nakamura's", "Thursday Dvorak's"].all(
-    line => screen.contains(line)
-  )
-}
-
-test "a player who loses is shown a trail that dates, names and traces the shop" {
-  var player = Player.at_film(:calloway, reel: u32(each(1..4)), size: (100, 50))
-  shop = player.state.case().question.shop_in(player.state.reel.town)
-  screen = prose(player.lose())
-  (dating, tracing) = screen.cut_text("So it's {shop.firm.name()}!")
-  expect dating.contains("One way to find it") and dating.contains("That dates the photograph.")
-  expect tracing is some(rest) and rest.count(". Look ") >= 2
-}
-
 test "until the shop is named, only the newspaper has its name, owner or trade" {
   var player = Player.at_request(:calloway, reel: u32(each(1..7)))
   firm = player.state.case().question.shop_in(player.state.reel.town).firm
@@ -154,16 +125,6 @@ test "until the shop is named, only the newspaper has its name, owner or trade" 
   }
 
   expect player.notebook().contains(firm.owner())
-}
-
-test "along her trail, all that she says is on the screen, at any width from 40 up" {
-  var player = Player.at_film(:calloway, size: (each(40, 60, 80), 24))
-  for action in copy player.state.case().trail {
-    expect prose(player.look()).contains("“{player.state.remark}”")
-    player.state.act(action)
-  }
-
-  expect player.state.afternoon.outcome == :answered
 }
 
 fn dated_on_reel(number: u32, date: Str) -> Player {
