@@ -1,8 +1,7 @@
 // The request, the notebook, the help, the verdict and the summary, played at the keyboard.
 import ./afternoon { Action }
 import ./paper
-import ./player { Player, down, keys_for, prose }
-import ./sample { photograph_start }
+import ./player { Player, down, prose }
 
 test "the first patron asks about her great-uncle's bakery" {
   var player = Player.at_request(:ellery)
@@ -118,19 +117,6 @@ test "a win in a week that she already knew still ends its list with the answer"
   expect screen.contains(
     "It closed in the week of April 16, 1943. Try those town notes. Apr 16 1943 The answer itself. Space"
   )
-}
-
-test "a win with no clues has no list of them" {
-  var player = Player.at_request(:calloway)
-  town = copy player.state.reel.town
-  shop = player.state.case().question.shop_in(town)
-  index = paper.read(town, shop.closed, :town_notes).find(:about(shop.firm, :farewell(shop.fate)))
-    else panic("it isn't reported")
-
-  // in one go, so as not to stop at the opening
-  player.state.act(:wind(shop.closed - photograph_start))
-  screen = player.press(" t{keys_for(:show(index))}")
-  expect screen.contains("to spare") and not screen.contains("How you found it")
 }
 
 test "wherever a player leaves the trail, to win or to lose, the list ends with the one answer" {

@@ -106,7 +106,8 @@ test "until the photograph is dated she only asks for the date, but the answer s
     expect player.notebook().contains(whole_reel)
   }
 
-  expect player.show_words("November 5, 1948", "It Works").contains("to spare")
+  screen = player.show_words("November 5, 1948", "It Works")
+  expect screen.contains("to spare") and not screen.contains("How you found it")
 }
 
 test "until the shop is named, only the newspaper has its name, owner or trade" {

@@ -195,13 +195,9 @@ test "on a page, the keys that choose a paragraph never wind, even past the last
   expect player.state.afternoon == before
 }
 
-test "the patron isn't cut short on a terminal of 60 columns" {
-  var player = Player.at_request(:ellery, size: (60, 24))
-  expect prose(player.press(" ")).contains("Do show me whatever you find.”")
-}
-
 test "along a trail, all that the patron says is on the screen, at any width from 40 up" {
   var player = Player.at_film(:ellery, reel: u32(each(1, 2)), size: (each(40, 50, 60, 70, 120), 24))
+  expect prose(player.look()).contains("Do show me whatever you find.”")
   for action in copy player.state.case().trail {
     expect prose(player.look()).contains("“{player.state.remark}”")
     _ = player.play([action])

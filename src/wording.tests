@@ -75,15 +75,11 @@ test "no page repeats a paragraph" {
   }
 }
 
-// The Saturday before Friday, January 5, 1951 was in 1950.
-test "a report in the year's first issue doesn't put the closing in the year before" {
-  issue = Issue(calendar.first_week_of(1951))
-  expect not paragraph(:about(bakery.firm, :farewell(:circus)), issue).body.contains("on Saturday")
-}
-
-// The history has only the week of a closing, and every other notice counts from that.
+// The history has only the week of a closing, and every other notice counts from that. A day
+// could even be in the wrong year, as the Saturday before Friday, January 5, 1951 is.
 test "every report dates its closing to this week, and to no one day" {
-  report = paragraph(:about(each(bakery, hat_shop).firm, :farewell(each(Fate.all))), 1000)
+  issue = Issue(each(1000, calendar.first_week_of(1951)))
+  report = paragraph(:about(each(bakery, hat_shop).firm, :farewell(each(Fate.all))), issue)
   text = "{report.heading} {report.body}"
   expect text.contains("this week")
   expect not ["Mon", "Tues", "Wednes", "Thurs", "Fri", "Satur", "Sun", "yester"].any(
