@@ -1,5 +1,5 @@
 // What a patron makes of the paragraphs that she's shown, played at the keyboard.
-import ./player { Player, prose }
+import ./player { Player, marked_words, prose }
 
 const no_closer = "but it gets us no closer than we were.”"
 const the_week = "It closed in the week of April 16, 1943. Try those town notes."
@@ -48,6 +48,32 @@ test "if she has learned the week since she asked for a headline, it gets the we
   expect player.wind_to("January 7, 1944").contains("{the_week}”")
   expect player.state.afternoon.clues.size == 3
   expect player.notebook().count(the_week) == 2 and player.notebook().contains("{the_week} Space")
+}
+
+test "after a memory whose own date gives the year, she asks for no headline but still notes it" {
+  span = "Closed January 11, 1952 to December 26, 1952 (51 issues)"
+  var player = Player.at_film(:okafor, reel: 31151)
+  expect player.show_paragraph("January 4, 1952", :advertisements, 2).contains(", 2 of 8")
+  screen = player.show_paragraph("January 2, 1953", :town_notes, 5)
+  expect screen.contains(", 5 of 8")
+  expect screen.contains("It closed the year after the bowling alley opened. Look earlier.”")
+  expect player.notebook().contains(span) and player.state.afternoon.clues.size == 2
+
+  expect player.wind_to("April 13, 1951")
+    .contains("The bowling alley opened in 1951, so the year to search is 1952.”")
+  expect player.notebook().contains(span) and player.state.afternoon.clues.size == 3
+}
+
+test "a newcomer's anniversary is counted back in weeks" {
+  var player = Player.at_film(:winslow)
+  screen = player.show_paragraph("November 26, 1943", :town_notes, 5)
+  expect screen.contains(", 5 of 6")
+  expect marked_words(player.look())
+    .contains("Bauer's Pharmacy has lately completed 6 years at 34 Front Street.")
+  expect screen.contains(
+    "Bauer's Pharmacy had taken its customers by November 1937. Look earlier.”"
+  )
+  expect player.notebook().contains("Closed May 11, 1923 to November 19, 1937 (759 issues)")
 }
 
 test "she knows her shop's addresses, even from a stranger who has left them" {

@@ -168,3 +168,24 @@ test "the summary counts four afternoons, and keeps its best verdict for four of
     line => screen.contains(line)
   )
 }
+
+test "the summary says when each shop was found, and what two answers earn" {
+  var player = Player.at_film(:ellery)
+  for date in ["June 26, 1936", "April 16, 1943"] {
+    _ = player.wind_to(date)
+    expect player.press("tf\r").contains("to spare")
+    _ = player.press("  ")
+  }
+
+  _ = player.lose()
+  _ = player.press("  ")
+  _ = player.lose()
+  screen = prose(player.press(" "))
+  expect screen.contains(prose("""
+    Monday Yoder's Bakery, found at 1:15 pm
+    Tuesday Holub's Hardware, found at 2:14 pm
+    Wednesday Nakamura's Pharmacy, not found
+    Thursday Dvorak's Flowers, not found
+    You answered 2 of 4. Word gets around. Somebody leaves a jar of pickles on your desk. Space
+    """))
+}

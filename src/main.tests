@@ -36,3 +36,21 @@ test "it says so if there's no terminal" {
   Terminal.attached = false
   expect main() == 1 and Log.lines.any(line => line.contains("can't use the terminal"))
 }
+
+test "the largest reel's number is accepted" {
+  run_as_written()
+  Env.arguments = ["4294967295"]
+  Stdin.after(1s, "q")
+  Stdin.after(2s, "y")
+  expect main() == 0 and Stdout.out.contains("What became of Lund's Bakery?")
+}
+
+test "anything but a reel's number is refused" {
+  (argument, message): (Text, Str) = each(
+    ("4294967296", "REEL must be from 0 to 4294967295"),
+    ("-1", "REEL must be from 0 to 4294967295"),
+    ("abc", "REEL has to be an integer"),
+  )
+  Env.arguments = [argument]
+  expect main() == 2 and Log.lines.any(line => line.contains(message))
+}

@@ -1,5 +1,6 @@
 // Plays the game at the keyboard with no terminal, for the other tests.
 import extra/term_ui as ui
+import extra/tui { Frame }
 import ./afternoon { Action }
 import ./app { App }
 import ./calendar { Issue }
@@ -13,6 +14,7 @@ pub const up = "\x1b[A"
 pub const down = "\x1b[B"
 pub const right = "\x1b[C"
 pub const left = "\x1b[D"
+pub const escape = "\x1b"
 
 pub type Player { pub state: App, pub session: ui.Session }
 
@@ -35,9 +37,11 @@ pub fn Player.at_film(patron: Patron, reel: u32 = 1, size: (Int, Int) = (80, 24)
   player
 }
 
-pub fn Player.look(edit self) -> Text {
-  @session.render((edit provider) => with ui.View = edit provider { view.show(edit @state) }).text()
+pub fn Player.frame(edit self) -> Frame {
+  @session.render((edit provider) => with ui.View = edit provider { view.show(edit @state) })
 }
+
+pub fn Player.look(edit self) -> Text { @frame().text() }
 
 // Returns the screen once the film has stopped.
 pub fn Player.press(edit self, keys: Str) -> Text {

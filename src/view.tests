@@ -1,6 +1,6 @@
 import ./calendar
 import ./front_page
-import ./player { Player, down, left, marked_words, prose, right, up }
+import ./player { Player, down, escape, left, marked_words, prose, right, up }
 
 test "each key winds its distance, and its opposite winds back" {
   (forward, back, weeks) = each(
@@ -108,6 +108,29 @@ test "the gauge and the notebook close in on the answer, and never leave it out"
   expect player.look().contains("to spare") and player.look().contains(calendar.long_date(closed))
 }
 
+test "in a wide window, the gauge is 100 columns wide and centered" {
+  var player = Player.at_film(:ellery, size: (130, 30))
+  line = player.look().lines().first_where(one => one.contains("█")) else panic("there's no gauge")
+  gauge = line.trim()
+  expect gauge.char_count() == 100 and gauge.char_list().all(mark => mark is '─' | '━' | '█')
+  expect line.trim_end() == " ".repeat(15) + gauge
+}
+
+// Returns the parts of the top line that aren't plain.
+fn Player.highlights(edit self) -> List<Run> {
+  @frame().runs()[0].filter(run => run.style != Style {})
+}
+
+test "the top line is plain, but for a bold red clock in the last half hour" {
+  var player = Player.at_film(:ellery)
+  expect player.press("at".repeat(21)).lines()[0].contains("4:30 pm · 30 min left")
+  expect player.highlights() == []
+
+  _ = player.press("z{down}")
+  expect player.highlights()
+    == [Run { text: " 4:31 pm · 29 min left ", style: Style { color: :red, bold: true } }]
+}
+
 test "at closing time the answer is given, and the next patron gets a new afternoon" {
   var player = Player.at_film(:ellery)
   expect player.press("at".repeat(24)).contains("5:00 pm")
@@ -131,6 +154,26 @@ test "quitting asks first" {
   expect player.press("an").contains("1:00 pm") and not player.session.has_quit()
   _ = player.press("qy")
   expect player.session.has_quit()
+}
+
+test "Esc leaves the notebook, the help, the dialog and a page, and does nothing on the film" {
+  var player = Player.at_film(:ellery)
+  page = player.press("a{right}{right}")
+  expect page.contains(", 3 of 8") and page.contains("1:05 pm")
+  expect player.press(each("n", "?", "q")) != page and player.press(escape) == page
+
+  strip = player.press(escape)
+  expect strip.contains("Friday, February 20, 1925") and strip.contains("1:05 pm")
+  expect player.press(escape) == strip
+
+  reopened = player.press("a")
+  expect reopened.contains(", 1 of 8") and reopened.contains("1:10 pm")
+}
+
+test "the largest reel can be played, and the dialog gives its number" {
+  var player = Player.at_request(:ellery, reel: 4294967295)
+  expect prose(player.look()).starts_with("What became of Lund's Bakery?")
+  expect player.press("q").contains("This is reel 4294967295.")
 }
 
 test "any keys work on a terminal of any size" (
