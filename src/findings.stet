@@ -141,7 +141,7 @@ pub fn Findings.with_notice(self, notice: Notice, issue: Issue) -> Findings {
 
 // Whether the news in this issue shows that its shop was trading at the address in that week.
 fn places_shop(item: News, issue: Issue, address: Address, week: Issue) -> Bool {
-  if trading_address(item, issue) != address or issue < week { return false }
+  if item.trading_address() != address or issue < week { return false }
 
   issue == week
     or (item is :advertisement(_, since, _) and since < year_of(week))
@@ -152,16 +152,6 @@ fn Findings.with_own_news(self, ours: Sighting, item: News, issue: Issue) -> Fin
   proved require @progress == :named(ours)
 
   match item {
-    :advertisement(address, _, _)
-        | :opening(address)
-        | :anniversary(address, _)
-        | :removal(_, address)
-        | :to_let(_, some(address)) => {
-      is_somewhere_new = address != ours.address and issue > ours.last_seen
-      has_moved = tells_of_a_move(item) or is_somewhere_new
-      last_address = if has_moved { some(address) } else { @last_address }
-      Findings { ..@not_before(issue + 1), last_address }
-    }
     :portent(_) => @not_before(issue + 1).not_after(issue + news.portent_run)
     :farewell(_) => @not_before(issue).not_after(issue)
     :thanks(weeks) => @not_before(issue - weeks).not_after(issue - weeks)
@@ -172,26 +162,28 @@ fn Findings.with_own_news(self, ours: Sighting, item: News, issue: Issue) -> Fin
       lead: Lead = if needs_a_lead { :open(work, years_after) } else { @lead }
       Findings { ..@not_after(issue - 1), lead }
     }
+    // All other news has the shop trading. No shop moves twice, so a new address is its last.
+    else => {
+      is_somewhere_new = item.trading_address() != ours.address and issue > ours.last_seen
+      has_moved = item.tells_of_a_move() or is_somewhere_new
+      last_address: Address? = if has_moved { item.trading_address() } else { @last_address }
+      Findings { ..@not_before(issue + 1), last_address }
+    }
   }
-}
-
-// Whether the news says that its shop moved to where it's trading. No shop moves twice.
-fn tells_of_a_move(item: News) -> Bool {
-  item is :advertisement(_, _, some(_)) | :removal(_, _) | :to_let(_, some(_))
 }
 
 // A shop that has taken over our shop's trade or its last address, after ours was seen, can only
 // have come once ours had closed.
 fn Findings.with_other_news(self, other: Firm, item: News, issue: Issue) -> Findings {
   var known = self
-  if tenancy(item, issue) is some((address, arrived_by))
+  if item.trading_address() is some(address)
       and @is_in_our_place(other, address)
       and issue >= @earliest {
-    known = known.not_after(arrived_by)
+    known = known.not_after(latest_arrival(item, issue))
   }
 
   if departure(item, issue) is some(left)
-      and @is_in_our_place(other, left.address)
+      and @is_in_our_place(other, item.former_address())
       and left.earliest >= @earliest {
     known = known.not_after(min(left.latest - 1, issue))
   }
@@ -203,39 +195,29 @@ fn Findings.is_in_our_place(self, other: Firm, address: Address?) -> Bool {
   other.trade == @firm()?.trade or (address is not none and address == @last_address)
 }
 
-pub fn trading_address(item: News, issue: Issue) -> Address? {
-  tenancy(item, issue).map(((address, _)) => address)
-}
-
-// Returns where the news places its shop, and the latest week in which that shop can have arrived.
-fn tenancy(item: News, issue: Issue) -> (Address, Int)? {
+// Returns the latest week in which a shop can have come to where the news has it trading.
+fn latest_arrival(item: News, issue: Issue) -> Int {
   match item {
-    :advertisement(address, since, _) => (address, min(issue, last_week_of(since)))
-    :anniversary(address, years) => (address, issue - weeks_in(years))
-    :opening(address) | :removal(_, address) | :to_let(_, some(address)) => (address, issue)
-    :to_let(_, none) | :portent(_) | :farewell(_) | :thanks(_) | :memory(_, _) => none
+    :advertisement(_, since, _) => min(issue, last_week_of(since))
+    :anniversary(_, years) => issue - weeks_in(years)
+    else => issue
   }
 }
 
-// A shop moved out or closed, in a week from `earliest` to `latest`. The news may not say where.
-data Departure { address: Address?, earliest: Int, latest: Int }
+// A shop moved out or closed, in a week from `earliest` to `latest`.
+data Departure { earliest: Int, latest: Int }
 
 fn departure(item: News, issue: Issue) -> Departure? {
   match item {
-    :advertisement(_, since, some(address)) => Departure {
-      address,
+    :advertisement(_, since, some(_)) => Departure {
       earliest: first_week_of(since),
       latest: min(issue, last_week_of(since)),
     }
-    :removal(address, _) => Departure { address, earliest: issue - news.arrival_run, latest: issue }
-    :to_let(address, _) => Departure { address, earliest: issue - news.to_let_run, latest: issue }
-    :portent(_) => Departure {
-      address: none,
-      earliest: issue + 1,
-      latest: issue + news.portent_run,
-    }
-    :farewell(_) => Departure { address: none, earliest: issue, latest: issue }
-    :thanks(weeks) => Departure { address: none, earliest: issue - weeks, latest: issue - weeks }
+    :removal(_, _) => Departure { earliest: issue - news.arrival_run, latest: issue }
+    :to_let(_, _) => Departure { earliest: issue - news.to_let_run, latest: issue }
+    :portent(_) => Departure { earliest: issue + 1, latest: issue + news.portent_run }
+    :farewell(_) => Departure { earliest: issue, latest: issue }
+    :thanks(weeks) => Departure { earliest: issue - weeks, latest: issue - weeks }
     :advertisement(_, _, none) | :opening(_) | :anniversary(_, _) | :memory(_, _) => none
   }
 }

@@ -23,14 +23,34 @@ pub type News =
   | thanks(weeks_since_closing: Weeks)
   | memory(work: PublicWork, years_after: Years)  // It closed this long after the work opened.
 
-// Its shop may be trading at the address, or may have left it.
-pub fn News.gives_address(self, address: Address) -> Bool {
+// Returns where the news has its shop trading in the week that it's printed.
+pub fn News.trading_address(self) -> read Address? {
   match self {
-    :advertisement(one, _, other) | :to_let(one, other) => one == address or other == address
-    :removal(from, to) => from == address or to == address
-    :opening(at) | :anniversary(at, _) => at == address
-    :portent(_) | :farewell(_) | :thanks(_) | :memory(_, _) => false
+    :advertisement(address, _, _)
+      | :opening(address)
+      | :anniversary(address, _)
+      | :removal(_, address)
+      | :to_let(_, some(address)) => address
+    :to_let(_, none) | :portent(_) | :farewell(_) | :thanks(_) | :memory(_, _) => none
   }
+}
+
+// Returns the address that the news says its shop has left, by moving or by closing.
+pub fn News.former_address(self) -> read Address? {
+  match self {
+    :advertisement(_, _, some(address)) | :removal(address, _) | :to_let(address, _) => address
+    :advertisement(_, _, none) | :opening(_) | :anniversary(_, _) => none
+    :portent(_) | :farewell(_) | :thanks(_) | :memory(_, _) => none
+  }
+}
+
+pub fn News.gives_address(self, address: Address) -> Bool {
+  @trading_address() == address or @former_address() == address
+}
+
+// Whether the news says that its shop moved to where it's trading.
+pub fn News.tells_of_a_move(self) -> Bool {
+  @trading_address() is not none and @former_address() is not none
 }
 
 // Whether no shop has had the address from the end of this stay until this issue.

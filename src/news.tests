@@ -31,3 +31,20 @@ test "a closing is foreshadowed, reported, and then remembered" {
   expect bakery_news(1030).is_empty()
   expect bakery_news(1100) == [:memory(:iron_bridge, 1)]
 }
+
+test "news says where its shop is trading, where it has left, both or neither" {
+  (item, trading, former): (News, Address?, Address?) = each(
+    (first_advertisement, mill_street, none),
+    (:opening(mill_street), mill_street, none),
+    (:anniversary(river_road, 2), river_road, none),
+    (later_advertisement, river_road, mill_street),
+    (:removal(mill_street, river_road), river_road, mill_street),
+    (:to_let(mill_street, river_road), river_road, mill_street),
+    (:to_let(river_road, none), none, river_road),
+    (:portent(:fire), none, none),
+    (:farewell(:fire), none, none),
+    (:thanks(1), none, none),
+    (:memory(:iron_bridge, 1), none, none),
+  )
+  expect item.trading_address() == trading and item.former_address() == former
+}

@@ -140,14 +140,6 @@ pub const on_the_answer = "The answer itself."
 
 fn from_own_news(item: News, known: Findings) -> Text {
   match item {
-    :advertisement(address, _, _)
-        | :opening(address)
-        | :anniversary(address, _)
-        | :removal(_, address)
-        | :to_let(_, some(address)) => {
-      moved = if address == known.last_address { "but moved to" } else { "at" }
-      "Still in business, {moved} {address}. Look later."
-    }
     :portent(_) => "Still in business, but something's afoot. Look a little later."
     :farewell(_) => on_the_answer
     :thanks(_) => week_to_try(known)
@@ -157,6 +149,11 @@ fn from_own_news(item: News, known: Findings) -> Text {
       needs_headline = known.lead is :open(_, _) and not known.knows_the_year()
       advice = if needs_headline { "Find that headline." } else { "Look earlier." }
       "It closed {wording.year_by_landmark(work, years_after)}. {advice}"
+    }
+    else => {
+      address = item.trading_address() else panic("all other news has the shop trading")
+      moved = if address == known.last_address { "but moved to" } else { "at" }
+      "Still in business, {moved} {address}. Look later."
     }
   }
 }
@@ -175,7 +172,7 @@ pub fn dismissal(notice: Notice, issue: Issue, known: Findings) -> Text {
 }
 
 fn why_unnamed(notice: Notice, issue: Issue, address: Address, taken: Issue) -> Text {
-  is_there = notice is :about(_, item) and findings.trading_address(item, issue) == address
+  is_there = notice is :about(_, item) and item.trading_address() == address
   reason = if not is_there {
     "That has no shop trading at our address."
   } else if issue < taken {
