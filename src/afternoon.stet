@@ -171,10 +171,10 @@ pub fn Afternoon.act(edit self, town: Town, action: Action) {
     @findings == (old @findings).with_notice(notice, @issue)
   }
 
-  // She never overlooks the headline that she's waiting for. A reader would wind back forever.
+  // She never overlooks the headline of a lead that she's noted. A reader would wind back forever.
   claim if @outcome == :searching
       and action is :wind(_) | :zoom_out
-      and @findings.lead is :open(work, _) {
+      and @findings.lead is :noted(work, _) {
     every landmark in town.landmarks {
       if landmark.work == work { landmark.opened < @issue - 6 or landmark.opened > @issue + 6 }
     }

@@ -13,7 +13,8 @@ import ./town { Address, Firm, Landmark, PublicWork, Shop, Town }
 pub type Progress = undated(Photograph) | dated(Photograph, taken: Issue) | named(Sighting)
 
 // A memory dates the closing by a public work, whose opening then has to be found in the headlines.
-pub type Lead = unknown | open(work: PublicWork, years_after: Years) | followed
+// She follows a noted lead whenever that headline comes into view, whether or not she asked for it.
+pub type Lead = unknown | noted(work: PublicWork, years_after: Years) | followed
 
 // The answer is in an issue from `earliest` to `latest`, including both.
 pub type Findings {
@@ -36,7 +37,7 @@ pub spec fn Findings.are_right(self, town: Town, shop: Shop) -> Bool {
     and @has_made_true_progress(town, shop)
     and (@last_address is none
       or (shop.move is some(move) and @last_address == move.to and move.week < @earliest))
-    and if @lead is :open(work, years_after) {
+    and if @lead is :noted(work, years_after) {
       any landmark in town.landmarks {
         landmark.work == work and year_of(shop.closed) == year_of(landmark.opened) + years_after
       }
@@ -85,7 +86,7 @@ pub fn Findings.firm(self) -> read Firm? {
 
 pub fn Findings.issues_left(self) -> Int { @latest - @earliest + 1 }
 
-pub fn Findings.knows_the_year(self) -> Bool {
+fn Findings.knows_the_year(self) -> Bool {
   @earliest <= @latest and year_of(@earliest) == year_of(@latest)
 }
 
@@ -139,7 +140,8 @@ pub fn Findings.with_notice(self, notice: Notice, issue: Issue) -> Findings {
   }
 }
 
-// Whether the news in this issue shows that its shop was trading at the address in that week.
+// Whether the news in this issue shows that its shop was trading at the address in that week. An
+// anniversary is counted back by the calendar, since a player can check this yes or no against one.
 fn places_shop(item: News, issue: Issue, address: Address, week: Issue) -> Bool {
   if item.trading_address() != address or issue < week { return false }
 
@@ -156,11 +158,9 @@ fn Findings.with_own_news(self, ours: Sighting, item: News, issue: Issue) -> Fin
     :farewell(_) => @not_before(issue).not_after(issue)
     :thanks(weeks) => @not_before(issue - weeks).not_after(issue - weeks)
     :to_let(_, none) => @not_before(issue - news.to_let_run).not_after(issue - 1)
-    :memory(work, years_after) => {
-      // This goes by the span before the memory. The one after would change some reels' questions.
-      needs_a_lead = @lead is :unknown and not @knows_the_year()
-      lead: Lead = if needs_a_lead { :open(work, years_after) } else { @lead }
-      Findings { ..@not_after(issue - 1), lead }
+    :memory(work, years_after) => Findings {
+      ..@not_after(issue - 1),
+      lead: @lead_after_memory(work, years_after),
     }
     // All other news has the shop trading. No shop moves twice, so a new address is its last.
     else => {
@@ -171,6 +171,15 @@ fn Findings.with_own_news(self, ours: Sighting, item: News, issue: Issue) -> Fin
     }
   }
 }
+
+// She notes a lead if the year was in doubt before the memory, but asks for its headline only if
+// it still is afterward. So when the memory's own date settles the year, the lead is noted and
+// never asked for. Trails follow such leads, so dropping them would change some reels' questions.
+fn Findings.lead_after_memory(self, work: PublicWork, years_after: Years) -> Lead {
+  if @lead is :unknown and not @knows_the_year() { :noted(work, years_after) } else { @lead }
+}
+
+pub fn Findings.needs_a_headline(self) -> Bool { @lead is :noted(_, _) and not @knows_the_year() }
 
 // A shop that has taken over our shop's trade or its last address, after ours was seen, can only
 // have come once ours had closed.
@@ -195,7 +204,10 @@ fn Findings.is_in_our_place(self, other: Firm, address: Address?) -> Bool {
   other.trade == @firm()?.trade or (address is not none and address == @last_address)
 }
 
-// Returns the latest week in which a shop can have come to where the news has it trading.
+// Returns the latest week in which a shop can have come to where the news has it trading. An
+// anniversary is counted back in weeks, as the paper counts it. That bound is true, though it can
+// be a week tighter than the calendar's, and the trails that choose each reel's questions depend on
+// it.
 fn latest_arrival(item: News, issue: Issue) -> Int {
   match item {
     :advertisement(_, since, _) => min(issue, last_week_of(since))
@@ -231,7 +243,7 @@ pub fn Findings.with_headline(self, landmark: Landmark) -> Findings {
     }
   }
 
-  :open(work, years_after) = @lead else return self
+  :noted(work, years_after) = @lead else return self
   if work != landmark.work { return self }
 
   year = year_of(landmark.opened) + years_after

@@ -145,9 +145,7 @@ fn from_own_news(item: News, known: Findings) -> Text {
     :thanks(_) => week_to_try(known)
     :to_let(address, none) => "Gone, and {address} still empty. Look a little earlier."
     :memory(work, years_after) => {
-      // The memory's own date can be what brings the span within a year.
-      needs_headline = known.lead is :open(_, _) and not known.knows_the_year()
-      advice = if needs_headline { "Find that headline." } else { "Look earlier." }
+      advice = if known.needs_a_headline() { "Find that headline." } else { "Look earlier." }
       "It closed {wording.year_by_landmark(work, years_after)}. {advice}"
     }
     else => {

@@ -34,7 +34,7 @@ pub fn Reader.next_action(edit self, seen: Afternoon, notices: [Notice]) -> Acti
       :wind(taken + @silent_issues.size - seen.issue)
     }
     // A memory tells of a work that has already opened, so its headline is further back.
-    :ready_to_wind if seen.findings.lead is :open(_, _) => :wind(-afternoon.screenful)
+    :ready_to_wind if seen.findings.lead is :noted(_, _) => :wind(-afternoon.screenful)
     :ready_to_wind => {
       @stage = :arrived
       :wind(@next_issue(seen.findings) - seen.issue)
