@@ -27,8 +27,22 @@ pub type Outcome = searching | answered | out_of_time
 
 pub type Evidence = notice(Notice) | headline(Landmark)
 
-// Something that told the patron more than she knew, and what she knew afterward.
-pub data Clue { issue: Issue, evidence: Evidence, findings: Findings, names_the_shop: Bool = false }
+// Something that the patron saw, and what she knew afterward. It's written down only if it's news.
+pub type Clue {
+  pub readonly issue: Issue,
+  pub readonly evidence: Evidence,
+  pub readonly findings: Findings,
+  pub readonly names_the_shop: Bool,
+}
+
+pub fn Clue.new(known: Findings, take evidence: Evidence, issue: Issue) -> Clue {
+  learned = match evidence {
+    :notice(notice) => known.with_notice(notice, issue)
+    :headline(landmark) => known.with_headline(landmark)
+  }
+
+  Clue { issue, evidence, names_the_shop: learned.firm() != known.firm(), findings: learned }
+}
 
 // Whether the clue is printed in this town's paper, and adds just what it says to what was known.
 pub spec fn Clue.follows_from(self, known: Findings, town: Town) -> Bool {
@@ -227,11 +241,7 @@ fn Afternoon.zoom_out(edit self, town: Town) {
   @page = none
   for landmark in town.landmarks {
     if (landmark.opened - @issue).abs() <= headlines_in_view {
-      @learn(Clue {
-        issue: landmark.opened,
-        evidence: :headline(landmark),
-        findings: @findings.with_headline(landmark),
-      })
+      @learn(:headline(landmark), landmark.opened)
     }
   }
 }
@@ -245,16 +255,11 @@ fn Afternoon.show(edit self, town: Town, notice: Notice) {
   is_answer = notice is :about(firm, :farewell(_)) and @findings.question.asks_after(town, firm)
   if is_answer { @outcome = :answered } else if not @spend(time_to_show) { return }
 
-  learned = @findings.with_notice(notice, @issue)
-  @learn(Clue {
-    issue: @issue,
-    evidence: :notice(notice),
-    names_the_shop: learned.firm() != @findings.firm(),
-    findings: learned,
-  })
+  @learn(:notice(notice), @issue)
 }
 
-fn Afternoon.learn(edit self, take clue: Clue) {
+fn Afternoon.learn(edit self, take evidence: Evidence, issue: Issue) {
+  clue = Clue.new(@findings, evidence, issue)
   if clue.findings == @findings { return }
   @findings = clue.findings
   @clues.push(clue)

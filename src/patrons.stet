@@ -215,7 +215,7 @@ pub proof fn no_advice_is_lost(known: Findings, firm: Firm, item: News, issue: I
     notice: Notice = :about(firm, item)
     learned = known.with_notice(notice, issue)
     if learned.earliest <= week <= learned.latest {
-      fits(Clue { issue, evidence: :notice(notice), findings: learned }, week)
+      fits(Clue.new(known, :notice(notice), issue), week)
     }
   }
 }

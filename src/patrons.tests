@@ -10,8 +10,7 @@ import ./trail
 import ./town { Firm }
 
 fn deduce(firm: Firm, item: News, issue: Issue) -> Text {
-  notice: Notice = :about(firm, item)
-  deduction(Clue { issue, evidence: :notice(notice), findings: moved.with_notice(notice, issue) })
+  deduction(Clue.new(moved, :notice(:about(firm, item)), issue))
 }
 
 test "the patron says which way to wind" {
@@ -25,9 +24,8 @@ test "the patron says which way to wind" {
 }
 
 test "a headline gives the year" {
-  dated =
-    moved.with_notice(:about(bakery.firm, :memory(:iron_bridge, 1)), 1400).with_headline(bridge)
-  expect deduction(Clue { issue: 960, evidence: :headline(bridge), findings: dated })
+  remembered = moved.with_notice(:about(bakery.firm, :memory(:iron_bridge, 1)), 1400)
+  expect deduction(Clue.new(remembered, :headline(bridge), 960))
     == "The iron bridge opened in 1938, so the year to search is 1939."
 }
 
@@ -144,15 +142,9 @@ fn wrong_words(reel: Reel) -> List<Text> {
     var said = Set<(Issue, Text, Bool)>()
     for known in states_of_knowledge(town, case, shop) {
       for (issue, seen) in evidence {
-        learned = match seen {
-          :notice(notice) => known.with_notice(notice, issue)
-          :headline(landmark) => known.with_headline(landmark)
-        }
-
-        if learned != known {
-          names_the_shop = known.firm() is none and learned.firm() is not none
-          words = deduction(Clue { issue, evidence: seen, findings: learned, names_the_shop })
-          said.add((issue, words, had_moved and learned.last_address is none))
+        clue = Clue.new(known, seen, issue)
+        if clue.findings != known {
+          said.add((issue, deduction(clue), had_moved and clue.findings.last_address is none))
         }
       }
     }
@@ -191,20 +183,10 @@ fn clues_in_any_order(town: Town, question: Question, issues: [Int]) -> List<Clu
   var states: List<Findings> = [Findings.new(question)], clues = List<Clue>(), next = 0
   while next < states.size {
     known = copy states[next]
-    var tried = town.landmarks.map(one => Clue {
-      issue: one.opened,
-      evidence: :headline(one),
-      findings: known.with_headline(one),
-    })
-
+    var tried = town.landmarks.map(one => Clue.new(known, :headline(one), one.opened))
     for issue in issues {
       for item in news.about(town, shop, issue) {
-        notice: Notice = :about(shop.firm, item)
-        tried.push(Clue {
-          issue,
-          evidence: :notice(notice),
-          findings: known.with_notice(notice, issue),
-        })
+        tried.push(Clue.new(known, :notice(:about(shop.firm, item)), issue))
       }
     }
 
@@ -307,11 +289,7 @@ test "with a photograph, she asks first for its date and then for its shop" {
   expect first_remark(bakery_photograph) == request
   expect dismissal(:about(bakery.firm, :thanks(4)), 1004, undated)
     == "I can make nothing of that yet. {request}"
-  expect deduction(Clue {
-    issue: 960,
-    evidence: :headline(bridge),
-    findings: undated.with_headline(bridge),
-  })
+  expect deduction(Clue.new(undated, :headline(bridge), 960))
     == "That dates the photograph. Now find a notice that puts a shop at 8 River Road that week. Look in that issue or later."
 }
 
