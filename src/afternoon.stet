@@ -70,7 +70,7 @@ pub fn Afternoon.new(question: Question, time_allowed: Duration) -> Afternoon {
   require time_allowed >= 0s
   claim result.findings == Findings.new(question) and result.time_left == time_allowed
   claim result.page is none and match question {
-    :sighting(seen) => result.issue == seen.last_seen
+    :sighting(seen) => result.issue == seen.week
     :photograph(_) => result.issue == calendar.first_week_of(1940)
   }
 

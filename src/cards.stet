@@ -36,7 +36,7 @@ pub fn notebook(state: App) {
     match known.question {
       :sighting(seen) => {
         heading(shop_and_owner(seen.firm))
-        entry("Was at", "{seen.address}, in {calendar.month_and_year(seen.last_seen)}")
+        entry("Was at", "{seen.address}, in {calendar.month_and_year(seen.week)}")
       }
       :photograph(photograph) => {
         heading("The photograph")

@@ -8,7 +8,7 @@ test "the first patron asks about her great-uncle's bakery" {
   :sighting(question) = copy player.state.case().question else panic("it isn't a sighting")
   screen = prose(player.look())
   expect screen.contains("My great-uncle, {question.firm.owner()}, kept the bakery")
-  expect screen.contains("{question.address}, {calendar.month_and_year(question.last_seen)}")
+  expect screen.contains("{question.address}, {calendar.month_and_year(question.week)}")
 }
 
 test "the notebook keeps the clues, and costs no time" {

@@ -9,7 +9,8 @@ import ./paper { Notice }
 import ./questions { Photograph, Question, Sighting }
 import ./town { Address, Firm, Landmark, PublicWork, Shop, Town }
 
-// A photograph has to be dated, and then its shop named, before that shop can be traced.
+// A photograph has to be dated, and then its shop named, before that shop can be traced. That
+// makes a sighting of it, with the photograph's address and week. Other patrons begin with theirs.
 pub type Progress = undated(Photograph) | dated(Photograph, taken: Issue) | named(Sighting)
 
 // A memory dates the closing by a public work, whose opening then has to be found in the headlines.
@@ -54,19 +55,19 @@ spec fn Findings.has_made_true_progress(self, town: Town, shop: Shop) -> Bool {
       and town.landmarks.has(Landmark { work: photograph.work, opened: taken })
       and taken < @earliest
     :named(ours) => ours.firm == shop.firm
-      and shop.stay_in(ours.last_seen)?.address == ours.address
-      and ours.last_seen < @earliest
+      and shop.stay_in(ours.week)?.address == ours.address
+      and ours.week < @earliest
       and match @question {
         :sighting(seen) => ours == seen
         :photograph(photograph) =>
-          town.landmarks.has(Landmark { work: photograph.work, opened: ours.last_seen })
+          town.landmarks.has(Landmark { work: photograph.work, opened: ours.week })
       }
   }
 }
 
 pub fn Findings.new(question: Question) -> Findings {
   match question {
-    :sighting(seen) => Findings { question, progress: :named(seen), earliest: seen.last_seen + 1 }
+    :sighting(seen) => Findings { question, progress: :named(seen), earliest: seen.week + 1 }
     :photograph(photograph) => Findings { question, progress: :undated(photograph), earliest: 0 }
   }
 }
@@ -76,7 +77,7 @@ pub fn Findings.date(self) -> Issue? {
   match @progress {
     :undated(_) => none
     :dated(_, taken) => taken
-    :named(ours) => ours.last_seen
+    :named(ours) => ours.week
   }
 }
 
@@ -131,7 +132,7 @@ pub fn Findings.with_notice(self, notice: Notice, issue: Issue) -> Findings {
   :about(firm, item) = notice else return self
   match @progress {
     :dated(photograph, taken) if places_shop(item, issue, photograph.address, taken) => {
-      ours = Sighting { firm, address: photograph.address, last_seen: taken }
+      ours = Sighting { firm, address: photograph.address, week: taken }
       Findings { ..self, progress: :named(ours) }.with_own_news(ours, item, issue)
     }
     :undated(_) | :dated(_, _) => self
@@ -164,7 +165,7 @@ fn Findings.with_own_news(self, ours: Sighting, item: News, issue: Issue) -> Fin
     }
     // All other news has the shop trading. No shop moves twice, so a new address is its last.
     else => {
-      is_somewhere_new = item.trading_address() != ours.address and issue > ours.last_seen
+      is_somewhere_new = item.trading_address() != ours.address and issue > ours.week
       has_moved = item.tells_of_a_move() or is_somewhere_new
       last_address: Address? = if has_moved { item.trading_address() } else { @last_address }
       Findings { ..@not_before(issue + 1), last_address }

@@ -35,7 +35,7 @@ fn Patron.tell_of_sighting(self, seen: Sighting) -> List<Text> {
   }
 
   [
-    "My {relative}, {firm.owner()}, kept the {firm.trade.noun} here. The town never had two at once. All I have is {keepsake}: {firm.name()}, {seen.address}, {month_and_year(seen.last_seen)}.",
+    "My {relative}, {firm.owner()}, kept the {firm.trade.noun} here. The town never had two at once. All I have is {keepsake}: {firm.name()}, {seen.address}, {month_and_year(seen.week)}.",
     "I know that it moved once, though not where to, and that it was gone by 1960. Nobody would ever tell me why. Can you find out what became of it?",
   ]
 }
@@ -62,7 +62,7 @@ pub fn subject(known: Findings) -> Text {
 
 pub fn first_remark(question: Question) -> Text {
   match question {
-    :sighting(seen) => "It was in business in {month_and_year(seen.last_seen)}, so wind on some years and try the advertisements. Do show me whatever you find."
+    :sighting(seen) => "It was in business in {month_and_year(seen.week)}, so wind on some years and try the advertisements. Do show me whatever you find."
     :photograph(photograph) => request_for_date(photograph)
   }
 }

@@ -2,8 +2,9 @@
 import ./calendar { Issue, first_week_of, last_issue }
 import ./town { Address, Firm, PublicWork, Shop, Town }
 
-// A shop was trading at this address in this week.
-pub data Sighting { firm: Firm, address: Address, last_seen: Issue }
+// A shop was trading at this address in this week. A patron either brings one, or works one out
+// from her photograph.
+pub data Sighting { firm: Firm, address: Address, week: Issue }
 
 // Some shop was trading at this address in the week that the work opened. This holds no name and no
 // date, so code that isn't given the town can't give them away.
@@ -15,8 +16,7 @@ pub type Question = sighting(Sighting) | photograph(Photograph)
 
 pub spec fn Question.is_about(self, town: Town, shop: Shop) -> Bool {
   shop.closed <= last_issue and match self {
-    :sighting(seen) =>
-      seen.firm == shop.firm and shop.stay_in(seen.last_seen)?.address == seen.address
+    :sighting(seen) => seen.firm == shop.firm and shop.stay_in(seen.week)?.address == seen.address
     :photograph(photograph) => photograph.is_of(town, shop)
   }
 }
@@ -47,7 +47,7 @@ pub fn Question.shop_in(self, town: Town) -> Shop {
 // Returns the issue that the film starts at.
 pub fn Question.first_issue(self) -> Issue {
   match self {
-    :sighting(seen) => seen.last_seen
+    :sighting(seen) => seen.week
     :photograph(_) => first_week_of(1940)
   }
 }

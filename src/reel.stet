@@ -36,7 +36,7 @@ pub spec fn Case.is_solvable(self, town: Town) -> Bool {
 // Whether all that the patron says of her shop is so, including that it moved after a sighting.
 pub spec fn is_told_truly(question: Question, town: Town, shop: Shop) -> Bool {
   question.is_about(town, shop) and match question {
-    :sighting(seen) => shop.move is some(move) and seen.last_seen < move.week
+    :sighting(seen) => shop.move is some(move) and seen.week < move.week
     :photograph(_) => true
   }
 }
@@ -124,15 +124,15 @@ fn draw_sightings(edit rng: Rng, shop: Shop) -> List<Question> {
       and seen.firm == shop.firm
       and seen.address == shop.first_address
       and shop.move is some(move)
-      and shop.opened <= seen.last_seen < move.week
+      and shop.opened <= seen.week < move.week
   }
 
   move = shop.move else return []
   (first, last) = (max(shop.opened, 0), move.week - least_time_before_move)
   if first > last { return [] }
 
-  last_seen = rng.between(first, last)
-  [:sighting(Sighting { firm: shop.firm, address: shop.first_address, last_seen })]
+  week = rng.between(first, last)
+  [:sighting(Sighting { firm: shop.firm, address: shop.first_address, week })]
 }
 
 // Returns a photograph from each opening that the shop saw, in a random order.

@@ -12,7 +12,7 @@ test "every question on a reel can be answered in its time" (number: u32) {
   for case in reel.cases[..3] {
     shop = case.question.shop_in(reel.town)
     :sighting(seen) = case.question else panic("it isn't a sighting")
-    expect shop.stay_in(seen.last_seen)?.address == seen.address
+    expect shop.stay_in(seen.week)?.address == seen.address
     expect shop.move is not none
   }
 
@@ -65,7 +65,7 @@ test "among reels 1 to 100, the photographed shop stays put, has moved, and has 
 test "reel 1 keeps its first three questions" {
   asked = Reel.new(1).cases[..3].map(case => {
     :sighting(seen) = case.question else panic("it isn't a sighting")
-    "{seen.firm.name()}, {calendar.month_and_year(seen.last_seen)}"
+    "{seen.firm.name()}, {calendar.month_and_year(seen.week)}"
   })
 
   expect asked == [

@@ -44,7 +44,7 @@ pub const millbrook = Town {
   landmarks: [Landmark { work: :bandstand, opened: 60 }, bridge],
 }
 
-pub const bakery_sighting = Sighting { firm: bakery.firm, address: mill_street, last_seen: 200 }
+pub const bakery_sighting = Sighting { firm: bakery.firm, address: mill_street, week: 200 }
 pub const bakery_question = Question.sighting(bakery_sighting)
 
 // It shows the bakery after its move, in week 960.

@@ -25,7 +25,7 @@ test "a lead can be followed to a headline that's already in view" {
   }
 
   // The first issue to be tried is 1044, halfway along the reel.
-  expect find(close_town, :sighting(Sighting { ..bakery_sighting, last_seen: 1 }), 24h) is not none
+  expect find(close_town, :sighting(Sighting { ..bakery_sighting, week: 1 }), 24h) is not none
 }
 
 // Expects the two searches to be the same for as long as the towns look the same, and returns the

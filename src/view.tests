@@ -99,7 +99,7 @@ test "the gauge and the notebook close in on the answer, and never leave it out"
     expect gauge.count(mark => mark == '━') <= 80 * known.issues_left() / 2087 + 2
 
     span = "Closed {calendar.long_date(known.earliest)} to {calendar.long_date(known.latest)}"
-    was_at = "Was at {shop.first_address}, in {calendar.month_and_year(seen.last_seen)}"
+    was_at = "Was at {shop.first_address}, in {calendar.month_and_year(seen.week)}"
     moved_to = if known.last_address is none { "?" } else { shop.last_stay().address.text() }
     expect prose(player.press("n")).contains("{was_at} Moved to {moved_to} {span}")
     _ = player.press(" ")
