@@ -2,7 +2,7 @@
 import ./afternoon { Action, Afternoon, is_her_shop }
 import ./calendar { Issue }
 import ./paper
-import ./patrons { Patron }
+import ./remarks { Patron }
 import ./reel { Case, Reel }
 
 pub type Screen = request | reader | notebook | help | verdict | summary
@@ -45,7 +45,7 @@ pub fn App.new(take reel: Reel, take earlier: List<Afternoon> = []) -> App {
   Case { question, time_allowed, .. } = reel.cases[earlier.size]
   next = Afternoon.new(question, time_allowed)
   App {
-    remark: patrons.first_remark(question),
+    remark: remarks.first_remark(question),
     shown_issue: next.issue,
     afternoon: next,
     reel,
@@ -86,7 +86,7 @@ pub fn App.act(edit self, action: Action) {
   claim every shop in @reel.town.shops {
     if (old @afternoon).findings.are_right(@reel.town, shop)
         and @afternoon.clues.get((old @afternoon).clues.size) is some(clue) {
-      patrons.points_the_right_way(@remark, clue.issue, shop.closed)
+      remarks.points_the_right_way(@remark, clue.issue, shop.closed)
     }
   }
 
@@ -96,9 +96,9 @@ pub fn App.act(edit self, action: Action) {
   if @afternoon.outcome != :searching { @screen = :verdict }
 
   if @afternoon.clues.get(before.clues.size) is some(clue) {
-    @remark = "{calendar.long_date(clue.issue)}. {patrons.deduction(clue)}"
+    @remark = "{calendar.long_date(clue.issue)}. {remarks.deduction(clue)}"
   } else if action is :show(index) and before.notices(@reel.town).get(index) is some(notice) {
-    @remark = patrons.dismissal(notice, before.issue, before.findings)
+    @remark = remarks.dismissal(notice, before.issue, before.findings)
   }
 }
 

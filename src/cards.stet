@@ -5,7 +5,7 @@ import ./app { App }
 import ./calendar { long_date, short_date }
 import ./clock
 import ./front_page
-import ./patrons { Patron }
+import ./remarks { Patron }
 import ./stories
 import ./styles
 import ./town { Firm, Shop }
@@ -40,7 +40,7 @@ pub fn notebook(state: App) {
       }
       :photograph(photograph) => {
         heading("The photograph")
-        entry("On the back", "“{patrons.caption(photograph)}”")
+        entry("On the back", "“{remarks.caption(photograph)}”")
         entry("Date", known.date().map(issue => long_date(issue)) else "?")
         entry("Name", known.firm().map(firm => shop_and_owner(firm)) else "?")
       }
@@ -158,7 +158,7 @@ fn way_to_answer(title: Str, clues: [Clue], shop: Shop) {
   ui.column(() => {
     clue_list(title, clues)
     if not clues.any(clue => clue.evidence == :notice(:about(shop.firm, :farewell(shop.fate)))) {
-      entry(short_date(shop.closed), patrons.on_the_answer)
+      entry(short_date(shop.closed), remarks.on_the_answer)
     }
   })
 }
@@ -166,7 +166,7 @@ fn way_to_answer(title: Str, clues: [Clue], shop: Shop) {
 fn clue_list(title: Str, clues: [Clue]) {
   ui.column(() => {
     heading(title)
-    for clue in clues { entry(short_date(clue.issue), patrons.deduction(clue)) }
+    for clue in clues { entry(short_date(clue.issue), remarks.deduction(clue)) }
   })
 }
 

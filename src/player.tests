@@ -5,7 +5,7 @@ import ./afternoon { Action }
 import ./app { App }
 import ./calendar { Issue }
 import ./paper { Page }
-import ./patrons { Patron }
+import ./remarks { Patron }
 import ./reel { Reel }
 import ./view
 import ./wording

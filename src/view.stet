@@ -9,7 +9,7 @@ import ./clock
 import ./film
 import ./front_page
 import ./paper { Page }
-import ./patrons
+import ./remarks
 import ./styles
 import ./wording { Paragraph }
 
@@ -81,7 +81,7 @@ fn title_bar(state: App) {
   left = state.afternoon.time_left
   ui.row(style: styles.bar, () => {
     ui.label(
-      " What became of {patrons.subject(state.afternoon.findings)}?",
+      " What became of {remarks.subject(state.afternoon.findings)}?",
       style: styles.bar,
       width: :fill,
     )

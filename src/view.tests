@@ -75,7 +75,7 @@ test "along a trail, the screen has the right issue, the right page and all of t
       if played.page is some(page) { "{date} {page.title}, " } else { "Friday, {date}" }
     )
     if played.clues.last() is some(clue) {
-      expect screen.contains("“{calendar.long_date(clue.issue)}. {patrons.deduction(clue)}”")
+      expect screen.contains("“{calendar.long_date(clue.issue)}. {remarks.deduction(clue)}”")
       heard = played.clues.size
     }
   }

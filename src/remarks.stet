@@ -1,4 +1,4 @@
-// The people who bring the questions, and what they make of each paragraph.
+// What the patrons say: their requests, and what they make of each paragraph.
 import ./afternoon { Clue }
 import ./calendar { Issue, Week, long_date, month_and_year, year_of }
 import ./findings { Findings }
