@@ -70,7 +70,7 @@ pub fn Afternoon.new(question: Question, time_allowed: Duration) -> Afternoon {
   require time_allowed >= 0s
   claim result.findings == Findings.new(question) and result.time_left == time_allowed
   claim result.page is none and match question {
-    :sighting(seen) => result.issue == seen.week
+    :sighting(seen, _) => result.issue == seen.week
     :photograph(_) => result.issue == calendar.first_week_of(1940)
   }
 
@@ -98,7 +98,7 @@ pub fn Afternoon.notices(self, town: Town) -> List<Notice> {
 // Whether this is the patron's shop, though she may not know that yet.
 pub spec fn is_her_shop(firm: Firm, question: Question, town: Town) -> Bool {
   match question {
-    :sighting(seen) => firm == seen.firm
+    :sighting(seen, _) => firm == seen.firm
     :photograph(photograph) => any shop in town.shops {
       shop.firm == firm and photograph.is_of(town, shop)
     }

@@ -2,7 +2,8 @@
 import ./afternoon { Action, Afternoon, is_her_shop }
 import ./calendar { Issue }
 import ./paper
-import ./remarks { Patron }
+import ./patrons { Patron }
+import ./remarks
 import ./reel { Case, Reel }
 
 pub type Screen = request | reader | notebook | help | verdict | summary
@@ -40,10 +41,10 @@ pub fn App.new(take reel: Reel, take earlier: List<Afternoon> = []) -> App {
 
   // The player gets the very afternoon that the case's trail was found in, with all of its time.
   claim result.reel.cases.get(result.earlier.size) is some(case)
-    and result.afternoon == Afternoon.new(case.question, case.time_allowed)
+    and result.afternoon == Afternoon.new(case.question, case.patron.time_allowed)
 
-  Case { question, time_allowed, .. } = reel.cases[earlier.size]
-  next = Afternoon.new(question, time_allowed)
+  Case { patron, question, .. } = reel.cases[earlier.size]
+  next = Afternoon.new(question, patron.time_allowed)
   App {
     remark: remarks.first_remark(question),
     shown_issue: next.issue,
@@ -55,7 +56,7 @@ pub fn App.new(take reel: Reel, take earlier: List<Afternoon> = []) -> App {
 
 pub fn App.case(self) -> read Case { @reel.cases[@earlier.size] }
 
-pub fn App.patron(self) -> Patron { Patron.all[@earlier.size] }
+pub fn App.patron(self) -> Patron { @case().patron }
 
 pub fn App.open_notebook(edit self) { @screen = :notebook }
 

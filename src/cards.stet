@@ -5,7 +5,7 @@ import ./app { App }
 import ./calendar { long_date, short_date }
 import ./clock
 import ./front_page
-import ./remarks { Patron }
+import ./remarks
 import ./stories
 import ./styles
 import ./town { Firm, Shop }
@@ -16,7 +16,7 @@ fn heading(text: Str) { ui.text(text, style: styles.accent) }
 pub fn request(state: App) {
   patron = state.patron()
   heading("{patron.day}, at the reference desk. {patron.title} has a question.")
-  for speech in patron.request(state.case().question) { ui.text("“{speech}”") }
+  for speech in remarks.request(state.case().question) { ui.text("“{speech}”") }
   ui.text(
     "You have {front_page.title(state.reel.town)} for {calendar.first_year} to {calendar.last_year}, on one reel with no index. One paragraph in its Town Notes has the answer. Show it to her before the library closes at five."
   )
@@ -34,7 +34,7 @@ pub fn notebook(state: App) {
   known = state.afternoon.findings
   ui.column(() => {
     match known.question {
-      :sighting(seen) => {
+      :sighting(seen, _) => {
         heading(shop_and_owner(seen.firm))
         entry("Was at", "{seen.address}, in {calendar.month_and_year(seen.week)}")
       }
@@ -148,7 +148,7 @@ pub fn verdict(state: App) {
     clues = state.afternoon.clues
     if not clues.is_empty() { way_to_answer("How you found it", clues, shop) }
   } else {
-    clues = trail.follow(town, case.question, case.time_allowed, case.trail).clues
+    clues = trail.follow(town, case.question, case.patron.time_allowed, case.trail).clues
     way_to_answer("One way to find it", clues, shop)
   }
 }
@@ -197,7 +197,7 @@ pub fn summary(state: App) {
       }
 
       shop = one.findings.question.shop_in(state.reel.town)
-      entry(Patron.all[index].day, "{shop.firm.name()}, {ending}")
+      entry(state.reel.cases[index].patron.day, "{shop.firm.name()}, {ending}")
     }
   })
 

@@ -1,14 +1,27 @@
 // The request, the notebook, the help, the verdict and the summary, played at the keyboard.
 import ./afternoon { Action }
 import ./paper
+import ./patrons { Patron }
 import ./player { Player, down, prose }
 
 test "the first patron asks about her great-uncle's bakery" {
   var player = Player.at_request(:ellery)
-  :sighting(question) = copy player.state.case().question else panic("it isn't a sighting")
+  :sighting(question, _) = copy player.state.case().question else panic("it isn't a sighting")
   screen = prose(player.look())
   expect screen.contains("My great-uncle, {question.firm.owner()}, kept the bakery")
   expect screen.contains("{question.address}, {calendar.month_and_year(question.week)}")
+}
+
+test "each patron comes on her own day, with her own keepsake" {
+  (patron, day, keepsake): (Patron, Str, Str) = each(
+    (:ellery, "Monday", "this receipt for a birthday cake: Yoder's Bakery"),
+    (:okafor, "Tuesday", "this page from a wall calendar: Holub's Hardware"),
+    (:winslow, "Wednesday", "this unpaid gas bill: Nakamura's Pharmacy"),
+    (:calloway, "Thursday", "in the doorway of a shop"),
+  )
+  var player = Player.at_request(patron)
+  screen = prose(player.look())
+  expect screen.contains("{day}, at the reference desk") and screen.contains(keepsake)
 }
 
 test "the notebook keeps the clues, and costs no time" {

@@ -1,5 +1,5 @@
 // The key that finds the patron's shop on an open page, played at the keyboard.
-import ./remarks { Patron }
+import ./patrons { Patron }
 import ./player { Player, down, issue_of, keys_for, left, marked_words, prose, right }
 import ./wording
 

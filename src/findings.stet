@@ -58,7 +58,7 @@ spec fn Findings.has_made_true_progress(self, town: Town, shop: Shop) -> Bool {
       and shop.stay_in(ours.week)?.address == ours.address
       and ours.week < @earliest
       and match @question {
-        :sighting(seen) => ours == seen
+        :sighting(seen, _) => ours == seen
         :photograph(photograph) =>
           town.landmarks.has(Landmark { work: photograph.work, opened: ours.week })
       }
@@ -67,7 +67,7 @@ spec fn Findings.has_made_true_progress(self, town: Town, shop: Shop) -> Bool {
 
 pub fn Findings.new(question: Question) -> Findings {
   match question {
-    :sighting(seen) => Findings { question, progress: :named(seen), earliest: seen.week + 1 }
+    :sighting(seen, _) => Findings { question, progress: :named(seen), earliest: seen.week + 1 }
     :photograph(photograph) => Findings { question, progress: :undated(photograph), earliest: 0 }
   }
 }

@@ -131,7 +131,7 @@ test "every paragraph about a newcomer points back" {
 }
 
 const seen_after_the_move =
-  Findings.new(:sighting(Sighting { firm: bakery.firm, address: river_road, week: 960 }))
+  Findings.new(:sighting(Sighting { firm: bakery.firm, address: river_road, week: 960 }, :receipt))
 
 test "the address where it was seen is its last, once a paragraph says that it moved there" {
   (item, issue): (News, Issue) = each(

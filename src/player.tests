@@ -5,7 +5,7 @@ import ./afternoon { Action }
 import ./app { App }
 import ./calendar { Issue }
 import ./paper { Page }
-import ./remarks { Patron }
+import ./patrons { Patron }
 import ./reel { Reel }
 import ./view
 import ./wording

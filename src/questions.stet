@@ -6,17 +6,21 @@ import ./town { Address, Firm, PublicWork, Shop, Town }
 // from her photograph.
 pub data Sighting { firm: Firm, address: Address, week: Issue }
 
+// A family's scrap of paper, which has all of a sighting on it.
+pub type Keepsake = receipt | calendar_page | gas_bill
+
 // Some shop was trading at this address in the week that the work opened. This holds no name and no
 // date, so code that isn't given the town can't give them away.
 pub data Photograph { address: Address, work: PublicWork }
 
 // Either shop was gone by the end of the reel. A patron who brings a sighting also knows that her
 // shop moved afterward.
-pub type Question = sighting(Sighting) | photograph(Photograph)
+pub type Question = sighting(Sighting, Keepsake) | photograph(Photograph)
 
 pub spec fn Question.is_about(self, town: Town, shop: Shop) -> Bool {
   shop.closed <= last_issue and match self {
-    :sighting(seen) => seen.firm == shop.firm and shop.stay_in(seen.week)?.address == seen.address
+    :sighting(seen, _) =>
+      seen.firm == shop.firm and shop.stay_in(seen.week)?.address == seen.address
     :photograph(photograph) => photograph.is_of(town, shop)
   }
 }
@@ -30,7 +34,7 @@ pub spec fn Photograph.is_of(self, town: Town, shop: Shop) -> Bool {
 // Whether the report of this firm's closing answers the question.
 pub fn Question.asks_after(self, town: Town, firm: Firm) -> Bool {
   match self {
-    :sighting(seen) => seen.firm == firm
+    :sighting(seen, _) => seen.firm == firm
     :photograph(photograph) => town.shop_of(firm) is some(shop)
       and town.landmarks.any(
         landmark => landmark.work == photograph.work
@@ -47,7 +51,7 @@ pub fn Question.shop_in(self, town: Town) -> Shop {
 // Returns the issue that the film starts at.
 pub fn Question.first_issue(self) -> Issue {
   match self {
-    :sighting(seen) => seen.week
+    :sighting(seen, _) => seen.week
     :photograph(_) => first_week_of(1940)
   }
 }

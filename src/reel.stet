@@ -3,20 +3,10 @@ import random { Rng }
 import ./calendar { last_issue }
 import ./afternoon { Action }
 import ./history
-import ./questions { Photograph, Question, Sighting }
+import ./patrons { Patron }
+import ./questions { Keepsake, Photograph, Question, Sighting }
 import ./town { Shop, Town }
 import ./trail
-
-type Keepsake = sighting | photograph
-
-// What each patron brings, and how long she allows. The cases are drawn in this order, so a new one
-// has to go last, or every reel's other questions would change.
-const visits: [(Keepsake, Duration); 4] = [
-  (:sighting, 4h),
-  (:sighting, 3h),
-  (:sighting, 150m),
-  (:photograph, 4h),
-]
 
 // A shorter trail would be luck, and wouldn't show a player how to search.
 const fewest_clues = 5
@@ -26,17 +16,17 @@ const fewest_clues = 5
 const least_time_before_move = 52
 const least_time_after_closing = 156
 
-pub data Case { question: Question, time_allowed: Duration, trail: List<Action> }
+pub data Case { patron: Patron, question: Question, trail: List<Action> }
 
 // Whether the trail reaches the answer with a quarter of the time to spare.
 pub spec fn Case.is_solvable(self, town: Town) -> Bool {
-  trail.follow(town, @question, @time_allowed * 3 / 4, @trail).outcome == :answered
+  trail.follow(town, @question, @patron.time_allowed * 3 / 4, @trail).outcome == :answered
 }
 
 // Whether all that the patron says of her shop is so, including that it moved after a sighting.
 pub spec fn is_told_truly(question: Question, town: Town, shop: Shop) -> Bool {
   question.is_about(town, shop) and match question {
-    :sighting(seen) => shop.move is some(move) and seen.week < move.week
+    :sighting(seen, _) => shop.move is some(move) and seen.week < move.week
     :photograph(_) => true
   }
 }
@@ -72,8 +62,8 @@ fn choose_cases(edit rng: Rng, town: Town) -> List<Case>? {
   }
 
   var chosen = List<Case>(), subjects = List<Shop>()
-  for (keepsake, time_allowed) in visits {
-    (shop, case) = try choose_case(edit rng, town, subjects, keepsake, time_allowed)
+  for patron in Patron.all {
+    (shop, case) = try choose_case(edit rng, town, subjects, patron)
     subjects.push(shop)
     chosen.push(case)
   }
@@ -81,27 +71,21 @@ fn choose_cases(edit rng: Rng, town: Town) -> List<Case>? {
   chosen
 }
 
-fn choose_case(
-  edit rng: Rng,
-  town: Town,
-  earlier: [Shop],
-  keepsake: Keepsake,
-  time_allowed: Duration,
-) -> (Shop, Case)? {
+fn choose_case(edit rng: Rng, town: Town, earlier: [Shop], patron: Patron) -> (Shop, Case)? {
   claim if result is some((_, case)) {
-    is_fair(case, town) and (case.question is :photograph(_)) == (keepsake is :photograph)
+    is_fair(case, town) and (case.question is :photograph(_)) == (patron.brings is :photograph)
   }
 
   for shop in rng.sample(town.shops, town.shops.size) {
     if not suits(shop, earlier) or shop.closed > last_issue - least_time_after_closing { continue }
 
-    questions = match keepsake {
-      :sighting => draw_sightings(edit rng, shop)
+    questions = match patron.brings {
+      :keepsake(keepsake) => draw_sightings(edit rng, shop, keepsake)
       :photograph => draw_photographs(edit rng, town, shop)
     }
 
     for question in questions {
-      if make_case(town, question, time_allowed) is some(case) { return (shop, case) }
+      if make_case(town, patron, question) is some(case) { return (shop, case) }
     }
   }
 
@@ -118,9 +102,9 @@ fn suits(shop: Shop, earlier: [Shop]) -> Bool {
 }
 
 // Returns one sighting from well before the shop's move, if the reel has such a time.
-fn draw_sightings(edit rng: Rng, shop: Shop) -> List<Question> {
+fn draw_sightings(edit rng: Rng, shop: Shop, keepsake: Keepsake) -> List<Question> {
   claim every question in result {
-    question is :sighting(seen)
+    question is :sighting(seen, _)
       and seen.firm == shop.firm
       and seen.address == shop.first_address
       and shop.move is some(move)
@@ -132,7 +116,7 @@ fn draw_sightings(edit rng: Rng, shop: Shop) -> List<Question> {
   if first > last { return [] }
 
   week = rng.between(first, last)
-  [:sighting(Sighting { firm: shop.firm, address: shop.first_address, week })]
+  [:sighting(Sighting { firm: shop.firm, address: shop.first_address, week }, keepsake)]
 }
 
 // Returns a photograph from each opening that the shop saw, in a random order.
@@ -152,11 +136,11 @@ fn draw_photographs(edit rng: Rng, town: Town, shop: Shop) -> List<Question> {
   questions
 }
 
-fn make_case(town: Town, question: Question, time_allowed: Duration) -> Case? {
+fn make_case(town: Town, patron: Patron, question: Question) -> Case? {
   claim if result is some(case) { case.is_solvable(town) and case.question == question }
 
-  actions = try trail.find(town, question, time_allowed)
-  played = trail.follow(town, question, time_allowed * 3 / 4, actions)
+  actions = try trail.find(town, question, patron.time_allowed)
+  played = trail.follow(town, question, patron.time_allowed * 3 / 4, actions)
   if played.outcome != :answered or played.clues.size < fewest_clues { return none }
-  Case { question, time_allowed, trail: actions }
+  Case { patron, question, trail: actions }
 }

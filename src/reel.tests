@@ -3,7 +3,7 @@ import ./town { Address }
 
 test "every question on a reel can be answered in its time" (number: u32) {
   reel = Reel.new(number)
-  expect reel.cases.map(case => case.time_allowed) == [4h, 3h, 150m, 4h]
+  expect reel.cases.map(case => case.patron.time_allowed) == [4h, 3h, 150m, 4h]
   firms = reel.cases.map(case => case.question.shop_in(reel.town).firm)
   expect firms[0].trade == :baker and firms[0].gender == :man
   expect Set.of(firms.map(firm => firm.trade)).size == 4
@@ -11,17 +11,17 @@ test "every question on a reel can be answered in its time" (number: u32) {
 
   for case in reel.cases[..3] {
     shop = case.question.shop_in(reel.town)
-    :sighting(seen) = case.question else panic("it isn't a sighting")
+    :sighting(seen, _) = case.question else panic("it isn't a sighting")
     expect shop.stay_in(seen.week)?.address == seen.address
     expect shop.move is not none
   }
 
   for case in reel.cases {
     shop = case.question.shop_in(reel.town)
-    expect trail.find(reel.town, case.question, case.time_allowed) == case.trail
-    played = trail.follow(reel.town, case.question, case.time_allowed, case.trail)
+    expect trail.find(reel.town, case.question, case.patron.time_allowed) == case.trail
+    played = trail.follow(reel.town, case.question, case.patron.time_allowed, case.trail)
     expect played.outcome == :answered and played.issue == shop.closed
-    expect played.time_left >= case.time_allowed / 4
+    expect played.time_left >= case.patron.time_allowed / 4
   }
 }
 
@@ -64,7 +64,7 @@ test "among reels 1 to 100, the photographed shop stays put, has moved, and has 
 
 test "reel 1 keeps its first three questions" {
   asked = Reel.new(1).cases[..3].map(case => {
-    :sighting(seen) = case.question else panic("it isn't a sighting")
+    :sighting(seen, _) = case.question else panic("it isn't a sighting")
     "{seen.firm.name()}, {calendar.month_and_year(seen.week)}"
   })
 
@@ -88,6 +88,6 @@ test "a reel keeps a question whose choice turns on one headline" {
 pub fn with_high_school_photograph(number: Int, street: Str) -> Reel {
   var reel = Reel.new(1)
   photograph = Photograph { address: Address { number, street }, work: :high_school }
-  reel.cases[3] = Case { question: :photograph(photograph), time_allowed: 4h, trail: [] }
+  reel.cases[3] = Case { patron: :calloway, question: :photograph(photograph), trail: [] }
   reel
 }

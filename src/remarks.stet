@@ -4,38 +4,29 @@ import ./calendar { Issue, Week, long_date, month_and_year, year_of }
 import ./findings { Findings }
 import ./news { News }
 import ./paper { Notice }
-import ./questions { Photograph, Question, Sighting }
+import ./questions { Keepsake, Photograph, Question, Sighting }
 import ./town { Address, Firm, Shop, Town }
 import ./wording
 
-// There's one for each of a reel's cases, in order.
-pub table Patron | day: Str    | title: Str {
-  ellery         | "Monday"    | "Mrs. Ellery"
-  okafor         | "Tuesday"   | "Miss Okafor"
-  winslow        | "Wednesday" | "Dr. Winslow"
-  calloway       | "Thursday"  | "Mrs. Calloway"
-}
-
 // Returns what the patron says on coming to the desk, a paragraph at a time.
-pub fn Patron.request(self, question: Question) -> List<Text> {
+pub fn request(question: Question) -> List<Text> {
   match question {
-    :sighting(seen) => @tell_of_sighting(seen)
+    :sighting(seen, keepsake) => tell_of_sighting(seen, keepsake)
     :photograph(photograph) => tell_of_photograph(photograph)
   }
 }
 
-fn Patron.tell_of_sighting(self, seen: Sighting) -> List<Text> {
+fn tell_of_sighting(seen: Sighting, keepsake: Keepsake) -> List<Text> {
   firm = seen.firm
-  (relative, keepsake) = match self {
-    :ellery => ("great-uncle", "this receipt for a birthday cake")
-    :okafor => ("mother's cousin", "this page from a wall calendar")
-    :winslow =>
+  (relative, scrap) = match keepsake {
+    :receipt => ("great-uncle", "this receipt for a birthday cake")
+    :calendar_page => ("mother's cousin", "this page from a wall calendar")
+    :gas_bill =>
       (if firm.gender is :man { "father's uncle" } else { "father's aunt" }, "this unpaid gas bill")
-    :calloway => panic("she brings the photograph")
   }
 
   [
-    "My {relative}, {firm.owner()}, kept the {firm.trade.noun} here. The town never had two at once. All I have is {keepsake}: {firm.name()}, {seen.address}, {month_and_year(seen.week)}.",
+    "My {relative}, {firm.owner()}, kept the {firm.trade.noun} here. The town never had two at once. All I have is {scrap}: {firm.name()}, {seen.address}, {month_and_year(seen.week)}.",
     "I know that it moved once, though not where to, and that it was gone by 1960. Nobody would ever tell me why. Can you find out what became of it?",
   ]
 }
@@ -62,7 +53,7 @@ pub fn subject(known: Findings) -> Text {
 
 pub fn first_remark(question: Question) -> Text {
   match question {
-    :sighting(seen) => "It was in business in {month_and_year(seen.week)}, so wind on some years and try the advertisements. Do show me whatever you find."
+    :sighting(seen, _) => "It was in business in {month_and_year(seen.week)}, so wind on some years and try the advertisements. Do show me whatever you find."
     :photograph(photograph) => request_for_date(photograph)
   }
 }
@@ -185,7 +176,7 @@ fn why_unnamed(notice: Notice, issue: Issue, address: Address, taken: Issue) -> 
 fn why_no_closer(notice: Notice, known: Findings, ours: Sighting) -> Text {
   shop = ours.firm.trade.noun
   :about(firm, item) = notice else return "How nice. But what has it to do with the {shop}?"
-  knows_that_it_moved = known.question is :sighting(_) or known.last_address is not none
+  knows_that_it_moved = known.question is :sighting(_, _) or known.last_address is not none
 
   if firm == ours.firm {
     "That's our {shop}, but it gets us no closer than we were."

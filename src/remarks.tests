@@ -119,7 +119,7 @@ fn states_of_knowledge(town: Town, case: Case, shop: Shop) -> List<Findings> {
     states += [remembered, remembered.with_notice(:about(shop.firm, :thanks(1)), shop.closed + 1)]
   }
 
-  played = trail.follow(town, case.question, case.time_allowed, case.trail)
+  played = trail.follow(town, case.question, case.patron.time_allowed, case.trail)
   states + played.clues.map(clue => clue.findings)
 }
 

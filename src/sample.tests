@@ -45,7 +45,7 @@ pub const millbrook = Town {
 }
 
 pub const bakery_sighting = Sighting { firm: bakery.firm, address: mill_street, week: 200 }
-pub const bakery_question = Question.sighting(bakery_sighting)
+pub const bakery_question = Question.sighting(bakery_sighting, :receipt)
 
 // It shows the bakery after its move, in week 960.
 pub const bakery_photograph =

@@ -25,7 +25,8 @@ test "a lead can be followed to a headline that's already in view" {
   }
 
   // The first issue to be tried is 1044, halfway along the reel.
-  expect find(close_town, :sighting(Sighting { ..bakery_sighting, week: 1 }), 24h) is not none
+  question = Question.sighting(Sighting { ..bakery_sighting, week: 1 }, :receipt)
+  expect find(close_town, question, 24h) is not none
 }
 
 // Expects the two searches to be the same for as long as the towns look the same, and returns the

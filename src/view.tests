@@ -87,7 +87,7 @@ test "the gauge and the notebook close in on the answer, and never leave it out"
   var player = Player.at_film(:ellery, reel: u32(each(1, 2, 106)))
   shop = player.state.case().question.shop_in(player.state.reel.town)
   closed = shop.closed
-  :sighting(seen) = copy player.state.case().question else panic("it isn't a sighting")
+  :sighting(seen, _) = copy player.state.case().question else panic("it isn't a sighting")
   for action in copy player.state.case().trail {
     screen = player.play([action])
     if player.state.screen != :reader { break }
