@@ -128,7 +128,7 @@ tested:
   and reels 1 to 100 have photographs from before a move, after one, and of shops that never moved.
 - In nine towns, which between them have every public work, the words of every headline about one
   are set against the history. No headline names a shop, and no filler a shop or public work.
-- In two towns that differ only in what hasn't been seen yet, the reader makes the same search.
+- In two towns that differ only in what hasn't been seen yet, the simulated player makes the same search.
 - A closing is reported only once on its page.
 - Open shops do advertise, and the search for a town with four fair questions comes to an end.
 - The trails can be typed at the keyboard. Along the way the screen has the right issue and page,

@@ -1,4 +1,4 @@
-// The rules of one afternoon at the microfilm reader: what the player can do, and what it costs.
+// The rules of one afternoon at the microfilm machine: what the player can do, and what it costs.
 import ./calendar { Issue, last_issue }
 import ./findings { Findings }
 import ./paper { Notice, Page }
@@ -185,7 +185,8 @@ pub fn Afternoon.act(edit self, town: Town, action: Action) {
     @findings == (old @findings).with_notice(notice, @issue)
   }
 
-  // She never overlooks the headline of a lead that she's noted. A reader would wind back forever.
+  // She never overlooks the headline of a lead that she's noted. The solver would wind back
+  // forever.
   claim if @outcome == :searching
       and action is :wind(_) | :zoom_out
       and @findings.lead is :noted(work, _) {

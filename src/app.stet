@@ -6,7 +6,8 @@ import ./patrons { Patron }
 import ./remarks
 import ./reel { Case, Reel }
 
-pub type Screen = request | reader | notebook | help | verdict | summary
+// The film's screen has either the strip of headlines or an open page. The rest are only text.
+pub type Screen = request | film | notebook | help | verdict | summary
 
 // Why the mark couldn't be put on the patron's shop.
 pub table Miss | message: Str {
@@ -68,11 +69,11 @@ pub fn App.go_on(edit self) {
   claim if old @screen != :verdict { @afternoon == old @afternoon }
 
   match @screen {
-    :request | :notebook | :help => @screen = :reader
+    :request | :notebook | :help => @screen = :film
     :verdict if @earlier.size + 1 < @reel.cases.size =>
       self = App.new(@reel, @earlier + [@afternoon])
     :verdict => @screen = :summary
-    :reader | :summary => {}
+    :film | :summary => {}
   }
 }
 

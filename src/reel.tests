@@ -75,7 +75,7 @@ test "reel 1 keeps its first three questions" {
   ]
 }
 
-// Questions are chosen by playing their trails. These would be replaced if the reader skipped the
+// Questions are chosen by playing their trails. These would be replaced if the solver skipped the
 // headline after a memory that itself brings the span within one year.
 test "a reel keeps a question whose choice turns on one headline" {
   (number, day, name): (u32, Size, Str) =

@@ -1,4 +1,4 @@
-// The colors of a microfilm reader: one lit frame on a dark strip of film.
+// The colors of a microfilm machine: one lit frame on a dark strip of film.
 import extra/tui { Style }
 
 pub const newsprint = Style { color: :numbered(235), background: :numbered(230) }

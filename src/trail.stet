@@ -1,7 +1,7 @@
-// Finds a trail of clues, by turning the pages for a reader that can't see the town.
+// Finds a trail of clues, by turning the pages for a solver that can't see the town.
 import ./afternoon { Action, Afternoon }
 import ./questions { Question }
-import ./reader { Reader }
+import ./solver { Solver }
 import ./town { Town }
 
 pub fn follow(
@@ -15,23 +15,23 @@ pub fn follow(
   played
 }
 
-// Returns the reader's actions, or none if the time runs out first.
+// Returns the solver's actions, or none if the time runs out first.
 pub fn find(town: Town, question: Question, time_allowed: Duration) -> List<Action>? {
-  // The reader is shown no paragraph but those of the page that's open.
-  claim before Reader.next_action(_, seen, notices) { notices == seen.notices(town) }
+  // The solver is shown no paragraph but those of the page that's open.
+  claim before Solver.next_action(_, seen, notices) { notices == seen.notices(town) }
 
-  // Every action is the reader's own choice.
+  // Every action is the solver's own choice.
   claim before Afternoon.act(_, _, action) {
-    last Reader.next_action returned chosen and chosen == action
+    last Solver.next_action returned chosen and chosen == action
   }
 
   claim if result is some(trail) {
-    trail.map(action => some(action)) == Reader.next_action.calls.map(call => call.result)
+    trail.map(action => some(action)) == Solver.next_action.calls.map(call => call.result)
   }
 
-  var played = Afternoon.new(question, time_allowed), reader = Reader.new(), trail = List<Action>()
+  var played = Afternoon.new(question, time_allowed), solver = Solver.new(), trail = List<Action>()
   while played.outcome == :searching {
-    action = reader.next_action(played, played.notices(town))
+    action = solver.next_action(played, played.notices(town))
     played.act(town, action)
     trail.push(action)
   }

@@ -15,7 +15,7 @@ test "a trail closes in on the answer, clue by clue" {
 
 expect find(millbrook, bakery_question, 20m) is none
 
-// The reader once wound past such a headline, and then stuck at the start of the reel.
+// The solver once wound past such a headline, and then stuck at the start of the reel.
 test "a lead can be followed to a headline that's already in view" {
   close_town = Town {
     ..millbrook,

@@ -46,7 +46,7 @@ pub fn show(edit state: App) {
     (columns, _) => ui.column(height: :fill, padding: (max(columns - widest, 0) / 2, 0), () => {
       title_bar(state)
       match state.screen {
-        :reader => reader(edit state)
+        :film => film_screen(edit state)
         :request => card(state.screen, "thread the reel", () => cards.request(state))
         :notebook => card(state.screen, "back", () => cards.notebook(state))
         :help => card(state.screen, "back", () => cards.help(state))
@@ -56,7 +56,7 @@ pub fn show(edit state: App) {
     })
   )
 
-  if state.screen != :reader and ui.is_pressed(:char(' ')) {
+  if state.screen != :film and ui.is_pressed(:char(' ')) {
     if state.screen == :summary { ui.quit() } else { state.go_on() }
   }
 
@@ -108,7 +108,7 @@ fn card(screen: Screen, next: Str, content: fn()) {
   key_line([("Space", next), ("↑↓", "scroll"), ("q", "quit")])
 }
 
-fn reader(edit state: App) {
+fn film_screen(edit state: App) {
   if state.afternoon.page is some(page) {
     open_page(edit state, page)
   } else {

@@ -90,7 +90,7 @@ test "the gauge and the notebook close in on the answer, and never leave it out"
   :sighting(seen, _) = copy player.state.case().question else panic("it isn't a sighting")
   for action in copy player.state.case().trail {
     screen = player.play([action])
-    if player.state.screen != :reader { break }
+    if player.state.screen != :film { break }
 
     known = copy player.state.afternoon.findings
     line = screen.lines().first_where(line => line.contains("█")) else panic("there's no gauge")

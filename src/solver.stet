@@ -1,5 +1,6 @@
-// A methodical reader, who searches as a player could. It's never given the town, only the state of
-// the afternoon and the paragraphs of the open page, which are what a player has on the screen.
+// The solver, which searches methodically, as a player could. It's never given the town, only the
+// state of the afternoon and the paragraphs of the open page, which are what a player has on the
+// screen.
 import ./afternoon { Action, Afternoon }
 import ./calendar { Issue }
 import ./findings { Findings }
@@ -10,18 +11,18 @@ const close_range = 26
 
 const chance_of_silence = 0.35
 
-// How far the reader has got with the present issue.
+// How far the solver has got with the present issue.
 type Stage = ready_to_wind | arrived | reading(unread: Page?) | has_shown
 
-pub type Reader {
+pub type Solver {
   stage: Stage = :ready_to_wind,
   silent_issues: List<Issue> = [],  // those that were read in full and had no clue
   has_reached_start: Bool = false,  // of the reel, in looking for a photograph's date
 }
 
-pub fn Reader.new() -> Reader { Reader {} }
+pub fn Solver.new() -> Solver { Solver {} }
 
-pub fn Reader.next_action(edit self, seen: Afternoon, notices: [Notice]) -> Action uses nothing {
+pub fn Solver.next_action(edit self, seen: Afternoon, notices: [Notice]) -> Action uses nothing {
   match @stage {
     // The opening could be on either side, so skim back to the start and then forward.
     :ready_to_wind if seen.findings.progress is :undated(_) => {
@@ -72,7 +73,7 @@ fn pages_in_order(known: Findings) -> (Page, Page) {
 
 // Returns the issue that splits the odds in half. An open shop is often silent too, so a silent
 // issue makes the later ones less likely, but rules out only itself.
-fn Reader.next_issue(self, known: Findings) -> Issue {
+fn Solver.next_issue(self, known: Findings) -> Issue {
   var running_totals = List<F64>(), total = 0.0, odds = 1.0
   for issue in known.earliest..=known.latest {
     if @silent_issues.has(Issue(issue)) { odds *= chance_of_silence } else { total += odds }
