@@ -18,20 +18,20 @@ pub fn volume(issue: Issue) -> Text uses nothing {
 pub type Stage = proposed | planned | being_built | nearly_ready
 
 // What a headline says of the town's history, with no wording.
-pub type Story =
+pub type HeadlineNews =
   | opening(PublicWork)
   | birthday(PublicWork, years: Int, fell_in: Year?)  // With no year, it's that of the issue.
   | progress(PublicWork, Stage)
   | world(Text)
   | local
 
-pub data Headline { story: Story, text: Text }
+pub data Headline { news: HeadlineNews, text: Text }
 
-pub fn Headline.is_about_landmark(self) -> Bool { @story is not :world(_) | :local }
+pub fn Headline.is_about_landmark(self) -> Bool { @news is not :world(_) | :local }
 
-// What a reader takes the story to mean, set against the history.
-pub spec fn is_true(story: Story, town: Town, issue: Issue) -> Bool {
-  match story {
+// What a reader takes the news to mean, set against the history.
+pub spec fn is_true(news: HeadlineNews, town: Town, issue: Issue) -> Bool {
+  match news {
     :opening(work) => any landmark in town.landmarks {
       landmark.work == work and landmark.opened == issue
     }
@@ -55,11 +55,11 @@ pub spec fn is_true(story: Story, town: Town, issue: Issue) -> Bool {
 
 pub fn headline(town: Town, issue: Issue) -> Headline uses nothing {
   // Every headline about a public work agrees with the history.
-  claim is_true(result.story, town, issue)
+  claim is_true(result.news, town, issue)
 
   // No other news ever crowds out an opening.
   claim every landmark in town.landmarks {
-    if landmark.opened == issue { result.story == :opening(landmark.work) }
+    if landmark.opened == issue { result.news == :opening(landmark.work) }
   }
 
   // A birthday gives way only to bigger news, or to that of a work that's no older. So a first
@@ -67,15 +67,15 @@ pub fn headline(town: Town, issue: Issue) -> Headline uses nothing {
   claim every landmark in town.landmarks {
     every age in 1..40 {
       if issue == landmark.opened + weeks_in(age) {
-        result.story is :opening(_) | :world(_)
-          or (result.story is :birthday(_, years, _) and years <= age)
+        result.news is :opening(_) | :world(_)
+          or (result.news is :birthday(_, years, _) and years <= age)
       }
     }
   }
 
   // The inside pages use the streams from 0 up.
   var rng = random.stream(town.seed, -1 - issue)
-  story: Story = if town.landmark_in(issue) is some(work) {
+  news: HeadlineNews = if town.landmark_in(issue) is some(work) {
     :opening(work)
   } else if world_news(calendar.date_of(issue).text()) is some(text) {
     :world(text)
@@ -83,10 +83,10 @@ pub fn headline(town: Town, issue: Issue) -> Headline uses nothing {
     landmark_news(edit rng, town.landmarks, issue) else :local
   }
 
-  Headline { text: words(edit rng, story, issue).upper_ascii(), story }
+  Headline { text: words(edit rng, news, issue).upper_ascii(), news }
 }
 
-fn landmark_news(edit rng: Rng, landmarks: [Landmark], issue: Issue) -> Story? {
+fn landmark_news(edit rng: Rng, landmarks: [Landmark], issue: Issue) -> HeadlineNews? {
   celebrating = landmarks.filter(landmark => has_birthday(landmark, issue))
   if celebrating.max_by(landmark => landmark.opened) is some(newest) {
     years = whole_years_in(issue - newest.opened)
@@ -113,9 +113,9 @@ table stage_at(weeks_to_go: Int) -> Stage {
   else     => :proposed
 }
 
-// This isn't given the town, so it can print only the story's own facts.
-fn words(edit rng: Rng, story: Story, issue: Issue) -> Text {
-  match story {
+// This isn't given the town, so it can print only the news's own facts.
+fn words(edit rng: Rng, news: HeadlineNews, issue: Issue) -> Text {
+  match news {
     :opening(work) => "{work.title} opens today!"
     :birthday(work, years, none) => "{work.title} is {years.with_noun("year", "years")} old"
     :birthday(work, years, some(year)) =>

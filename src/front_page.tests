@@ -75,7 +75,7 @@ fn check_headlines(town: Town) -> Set<PublicWork> {
   for landmark in town.landmarks {
     for years in 1..40 {
       issue = Issue.of(landmark.opened + weeks_in(years)) else break
-      expect headline(town, issue).story is :birthday(_, _, _) | :opening(_) | :world(_)
+      expect headline(town, issue).news is :birthday(_, _, _) | :opening(_) | :world(_)
     }
   }
 

@@ -12,10 +12,10 @@ const close_range = 26
 const chance_of_silence = 0.35
 
 // How far the solver has got with the present issue.
-type Stage = ready_to_wind | arrived | reading(unread: Page?) | has_shown
+type Step = ready_to_wind | arrived | reading(unread: Page?) | has_shown
 
 pub type Solver {
-  stage: Stage = :ready_to_wind,
+  step: Step = :ready_to_wind,
   silent_issues: List<Issue> = [],  // those that were read in full and had no clue
   has_reached_start: Bool = false,  // of the reel, in looking for a photograph's date
 }
@@ -23,7 +23,7 @@ pub type Solver {
 pub fn Solver.new() -> Solver { Solver {} }
 
 pub fn Solver.next_action(edit self, seen: Afternoon, notices: [Notice]) -> Action uses nothing {
-  match @stage {
+  match @step {
     // The opening could be on either side, so skim back to the start and then forward.
     :ready_to_wind if seen.findings.progress is :undated(_) => {
       if seen.issue == 0 { @has_reached_start = true }
@@ -31,33 +31,33 @@ pub fn Solver.next_action(edit self, seen: Afternoon, notices: [Notice]) -> Acti
     }
     // No earlier issue can name the shop, so try the photograph's own and then each that follows.
     :ready_to_wind if seen.findings.progress is :dated(_, taken) => {
-      @stage = :arrived
+      @step = :arrived
       :wind(taken + @silent_issues.size - seen.issue)
     }
     // A memory tells of a work that has already opened, so its headline is further back.
     :ready_to_wind if seen.findings.lead is :noted(_, _) => :wind(-afternoon.screenful)
     :ready_to_wind => {
-      @stage = :arrived
+      @step = :arrived
       :wind(@next_issue(seen.findings) - seen.issue)
     }
     :arrived => {
       (first, second) = pages_in_order(seen.findings)
-      @stage = :reading(second)
+      @step = :reading(second)
       :zoom_in(first)
     }
     :reading(unread) => if best_clue(seen, notices) is some(index) {
-      @stage = :has_shown
+      @step = :has_shown
       :show(index)
     } else if unread is some(page) {
-      @stage = :reading(none)
+      @step = :reading(none)
       :zoom_in(page)
     } else {
       @silent_issues.push(seen.issue)
-      @stage = :ready_to_wind
+      @step = :ready_to_wind
       :zoom_out
     }
     :has_shown => {
-      @stage = :ready_to_wind
+      @step = :ready_to_wind
       :zoom_out
     }
   }
