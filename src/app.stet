@@ -1,7 +1,7 @@
 // The state of the interface, and what the player can do to it.
 import ./afternoon { Action, Afternoon, is_her_shop }
 import ./calendar { Issue }
-import ./paper
+import ./mentions
 import ./patrons { Patron }
 import ./remarks
 import ./reel { Case, Reel }
@@ -115,7 +115,7 @@ pub fn App.find_shop(edit self) {
   // Until she has the name, every page gets the same response, so none gives the name away.
   claim match @afternoon.findings.firm() {
     none => @miss == Miss.no_name and @selected == old @selected
-    some(firm) if @miss is none => paper.is_next_mention(@selected, notices, firm, old @selected)
+    some(firm) if @miss is none => mentions.is_next_mention(@selected, notices, firm, old @selected)
     some(_) => @miss == Miss.no_mention and @selected == old @selected
   }
 
@@ -138,7 +138,7 @@ pub fn App.find_shop(edit self) {
     return
   }
 
-  match paper.next_mention(@afternoon.notices(@reel.town), firm, @selected) {
+  match mentions.next_mention(@afternoon.notices(@reel.town), firm, @selected) {
     some(index) => (@selected, @miss) = (index, none)
     none => @miss = :no_mention
   }

@@ -99,34 +99,3 @@ fn choose(edit rng: Rng, town: Town, shop: Shop, issue: Issue, page: Page) -> Li
 
   chosen
 }
-
-// How far on a paragraph is from the mark, going round the page. The marked one is furthest.
-spec fn steps_to(index: Int, marked: Int, count: Int) -> Int {
-  if index > marked { index - marked } else { index + count - marked }
-}
-
-pub spec fn is_next_mention(index: Int, notices: [Notice], firm: Firm, marked: Int) -> Bool {
-  notices.get(index) is some(:about(subject, _))
-    and subject == firm
-    and every other, notice in notices {
-      if notice is :about(named, _) and named == firm {
-        steps_to(index, marked, notices.size) <= steps_to(other, marked, notices.size)
-      }
-    }
-}
-
-fn Notice.mentions(self, firm: Firm) -> Bool { self is :about(subject, _) and subject == firm }
-
-// Looks from just after the marked paragraph, and wraps round as far as that paragraph itself.
-pub fn next_mention(notices: [Notice], firm: Firm, marked: Size) -> Size? {
-  claim match result {
-    some(index) => is_next_mention(index, notices, firm, marked)
-    none => not any notice in notices { notice is :about(subject, _) and subject == firm }
-  }
-
-  for index, notice in notices {
-    if index > marked and notice.mentions(firm) { return index }
-  }
-
-  notices.find_where(notice => notice.mentions(firm))
-}
