@@ -10,7 +10,6 @@ pub const film = Style { color: :numbered(249), background: :numbered(235) }
 pub const film_edge = Style { ..film, color: :numbered(243) }
 pub const landmark = Style { ..film, color: :numbered(221), bold: true }
 
-pub const bar = Style { reverse: true }
-pub const urgent_bar = Style { color: :red, reverse: true, bold: true }
+pub const urgent = Style { color: :red, bold: true }
 pub const accent = Style { color: :yellow, bold: true }
 pub const muted = Style { dim: true }

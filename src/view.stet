@@ -44,7 +44,7 @@ pub fn show(edit state: App) {
 
   ui.with_size(
     (columns, _) => ui.column(height: :fill, padding: (max(columns - widest, 0) / 2, 0), () => {
-      title_bar(state)
+      top_line(state)
       match state.screen {
         :film => film_screen(edit state)
         :request => card(state.screen, "thread the reel", () => cards.request(state))
@@ -77,17 +77,13 @@ fn quit_dialog(edit state: App) {
   })
 }
 
-fn title_bar(state: App) {
+fn top_line(state: App) {
   left = state.afternoon.time_left
-  ui.row(style: styles.bar, () => {
-    ui.label(
-      " What became of {remarks.subject(state.afternoon.findings)}?",
-      style: styles.bar,
-      width: :fill,
-    )
+  ui.row(() => {
+    ui.label(" What became of {remarks.subject(state.afternoon.findings)}?", width: :fill)
     ui.label(
       " {clock.time_of_day(left)} · {clock.length(left)} left ",
-      style: if left < nearly_closing { styles.urgent_bar } else { styles.bar },
+      style: if left < nearly_closing { styles.urgent } else { Style {} },
     )
   })
 }
