@@ -1,8 +1,8 @@
 # Notes
 
 ## Rules that must always hold
-1. Every notice agrees with one history of the town, in which no two shops share a name, or have
-   one address or one trade at the same time.
+1. Every notice agrees with one history of the town, in which no two shops share a name, or have one
+   address or one trade at the same time.
 2. No shop advertises before it opens or after it closes.
 3. An issue reads the same whenever I come back to it.
 4. One paragraph on the reel answers the question, and nothing else wins.
@@ -25,6 +25,8 @@
 
 ### The paper
 - The reel has every Friday from 1920 to 1959. An open shop misses about two issues in five.
+- A paragraph about a shop names no other shop. No headline names one, and no filler names a shop or
+  a public work.
 - An issue has one headline. A public work's opening comes first, then world news, and then the
   birthday of a work. Of two works that share a birthday, only the newer is named.
 - "The year after" and "2 years before" count calendar years. So does the age of a public work, and
@@ -50,27 +52,30 @@
   one, she says "Look earlier" and asks for no headline, but still notes that if it comes into view.
   If the headline leaves just one issue, she and the notebook give the week.
 - A newcomer to the trade points back even when it moves on or closes. A memory of it doesn't, since
-  that might be of an earlier shop. If it may have come in the week of the issue, she says "Look here
-  or earlier".
+  that might be of an earlier shop. If a newcomer may have come in the week of the issue, she says
+  "Look here or earlier".
 - A newcomer's anniversary is counted back in weeks, which can rule out one issue more than the
-  calendar would. One that might name Thursday's shop is counted back to the same month and day, with
-  February 28 for a February 29 that's missing, and that day has to be before the issue after the
-  photograph's.
-- She takes an address as the shop's last, and fills in "Moved to", only from a paragraph that has it
-  trading there, and either says that it moved or has it somewhere new after her date.
+  calendar would. One that might name Thursday's shop is counted back to the same month and day,
+  with February 28 for a February 29 that's missing, and that day has to be before the issue after
+  the photograph's.
+- She takes an address as the shop's last, and fills in "Moved to", only from a paragraph that has
+  it trading there, and either says that it moved or has it somewhere new after her date.
 - Once her shop is named, a paragraph about another trade that's no news gets "That's the right
-  address" if it prints the last address that she knows, and otherwise her words for a stranger if it
-  prints the one in her question. Either counts whether that shop trades there or has left.
+  address" if it prints the last address that she knows, and otherwise her words for a stranger if
+  it prints the one in her question. Either counts whether that shop trades there or has left.
 - Dating the photograph starts the span the week after. The paragraph that names its shop is an
   ordinary clue too. Until then no paragraph narrows the span, each still costs two minutes, and one
   that she turned down counts only if it's shown again.
 
 ### The screen
-- Zooming in on a page again costs its time again.
+- Zooming in on a page that I've closed costs its time again. The notebook and the help leave the
+  film and the page as they were.
+- All of a patron's words fit in a window of 40 columns, and all of the marked paragraph at 80 by
+  24.
 - f goes by the page's numbering, from just after the mark, and wraps round as far as the mark
   itself. Every kind of paragraph about her shop counts. If it finds none, or the shop has no name
-  yet, it says so under the page's title until my next key, even one that does nothing else. The mark
-  and the patron's words stay.
+  yet, it says so under the page's title until my next key, even one that does nothing else. The
+  mark and the patron's words stay.
 - "How you found it" and "One way to find it" end with the closing's date and "The answer itself.",
   just once. A Thursday that's won before the photograph is dated has no list.
 - The summary's best verdict is for four of four.

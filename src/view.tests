@@ -1,6 +1,6 @@
 import ./calendar
 import ./front_page
-import ./player { Player, down, escape, left, marked_words, prose, right, up }
+import ./player { Player, down, escape, issue_of, left, marked_words, prose, right, up }
 
 test "each key winds its distance, and its opposite winds back" {
   (forward, back, weeks) = each(
@@ -48,6 +48,34 @@ test "an issue reads the same on a second visit" {
   first_visit = player.read_issue()
   _ = player.press("}a\rt{right}\rz]a{down}z[\{")
   expect player.read_issue() == first_visit
+}
+
+test "the example in README.md runs as shown" {
+  moved = "Still in business, but moved to 49 Mill Street. Look later."
+  rows: List<(Text, Text, Text)> = [
+    (" ", "February 20, 1925", "wind on some years and try the advertisements."),
+    ("}af\r", "February 21, 1930", "“February 21, 1930. {moved}"),
+    ("}af\r", "February 22, 1935", "“February 22, 1935. {moved}"),
+    ("]]af", "February 19, 1937", "No mention on this page"),
+    (
+      "z{left}af\r",
+      "November 20, 1936",
+      "Gone, and 49 Mill Street still empty. Look a little earlier.",
+    ),
+    (
+      "z{left}{up}{up}tf\r",
+      "August 7, 1936",
+      "It closed in the week of June 26, 1936. Try those town notes.",
+    ),
+    ("z{up.repeat(6)}tf\r", "June 26, 1936", "Found, with 3 h 11 min to spare."),
+  ]
+
+  var player = Player.at_request(:ellery)
+  expect prose(player.look()).contains("Yoder's Bakery, 41 Front Street, February 1925")
+  for (keys, date, words) in rows {
+    expect prose(player.press(keys)).contains(words)
+    expect player.state.afternoon.issue == issue_of(date)
+  }
 }
 
 test "all four trails can be followed at the keyboard" {
