@@ -101,6 +101,8 @@ test "any key takes the message away, and does just what it would have done" {
 
 test "f's message outlasts the film's motion, a wait and a narrower window" {
   var player = Player.at_film(:ellery)
+
+  // These go in one burst, so that f is pressed while the film is still moving.
   keys = keys_for(:wind(issue_of("October 7, 1938") - player.state.afternoon.issue))
   expect player.press(keys + "af").contains("No mention on this page")
   player.session.advance(1h)
